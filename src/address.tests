@@ -1,0 +1,13 @@
+test "a slash at the end is dropped" {
+  expect Address.read(each("/science/physics", "/science/physics/")) == "/science/physics"
+}
+
+test "names may be in any language, and may have dots" {
+  text = each("/français", "/physics/index.html", "/.well-known")
+  expect Address.read(text) is some(address) and "{address}" == text
+}
+
+test "text that isn't one page's address is refused" {
+  expect Address.read(each("", "/", "physics", "//a", "/a//b", "/a//", "/a/./b", "/a/..")) is none
+  expect Address.read(each("/a b", "/a?b", "/a#b", "/a/*", "/a\"", "/a\tb", "/a\u{1b}")) is none
+}

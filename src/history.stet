@@ -1,0 +1,78 @@
+// Reads a history: what the web office did to the site, with one operation on each line.
+//
+//   2009-09-01 publish /botany "Botany"
+//   2012-08-15 move /botany /plants
+//   2016-01-04 merge /plants /biology reuse
+//   2020-06-30 retire /biology/herbarium
+import time
+import ./address { Address }
+
+pub type Operation =
+  | publish(address: Address, title: Text)
+  | move(from: Address, to: Address)
+  | merge(from: Address, into: Address)
+  | retire(Address)
+
+pub data Entry {
+  line_number: Int,
+  date: time.Date,
+  operation: Operation,
+  may_reuse: Bool,  // Whether the operation is meant to take over other pages' old addresses.
+}
+
+pub data InvalidLine { line_number: Int, problem: Problem }
+
+pub table Problem | message: Str {
+  not_utf8        | "the line isn't UTF-8"
+  bad_date        | "expected a date such as 2015-09-01"
+  out_of_order    | "the date is earlier than the previous operation's"
+  bad_operation   | `expected publish ADDRESS "TITLE", move FROM TO, merge FROM INTO or retire ADDRESS`
+  bad_address     | "expected an address such as /science/physics"
+}
+
+pub fn parse(history: [u8]) -> List<Entry> {
+  var entries = List<Entry>(), line_number = 0
+  for bytes in history.split('\n') {
+    line_number += 1
+    text = bytes.utf8() else fail InvalidLine { line_number, problem: :not_utf8 }
+    line = text.trim_prefix("\u{feff}").trim()
+    if line.is_empty() or line.starts_with("#") { continue }
+
+    entry = parse_entry(line, line_number) catch problem {
+      fail InvalidLine { line_number, problem }
+    }
+
+    if entries.last() is some(previous) and entry.date < previous.date {
+      fail InvalidLine { line_number, problem: :out_of_order }
+    }
+
+    entries.push(entry)
+  }
+
+  entries
+}
+
+fn parse_entry(line: Str, line_number: Int) -> Entry {
+  may_reuse = line.words().last() == "reuse"
+  (head, title) = split_title(if may_reuse { line.trim_suffix("reuse").trim() } else { line })
+  words = head.words().list()
+  date = time.Date.read(words.first() else "") else fail Problem.bad_date
+  operation: Operation = match (words[1..], title) {
+    (["publish", at], some(text)) => :publish(parse_address(at), text)
+    (["move", from, to], none) => :move(parse_address(from), parse_address(to))
+    (["merge", from, into], none) => :merge(parse_address(from), parse_address(into))
+    (["retire", at], none) => :retire(parse_address(at))
+    else => fail Problem.bad_operation
+  }
+
+  Entry { line_number, date, operation, may_reuse }
+}
+
+// A title runs from the first quote to the one that ends the line, so it may hold quotes itself.
+fn split_title(line: Str) -> (Str, Str?) {
+  (head, some(rest)) = line.cut('"') else return (line, none)
+  title = rest.strip_suffix("\"") else fail Problem.bad_operation
+  (head, title)
+}
+
+fn parse_address(word: Str) -> Address { Address.read(word) else fail Problem.bad_address }

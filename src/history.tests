@@ -1,0 +1,61 @@
+const sample = """
+  # Plant sciences
+  2009-09-01 publish /botany "The "Green" Department"
+
+  2012-08-15   move /botany/ /plants
+  2012-08-15 merge /plants /biology reuse
+  2020-06-30 retire /biology/reuse
+  """
+
+test "each kind of operation is read" {
+  entries = parse(sample)
+  expect entries.map(entry => entry.operation) == [
+    :publish("/botany", `The "Green" Department`),
+    :move("/botany", "/plants"),
+    :merge("/plants", "/biology"),
+    :retire("/biology/reuse"),
+  ]
+  expect entries.map(entry => entry.line_number) == [2, 4, 5, 6]
+  expect entries.map(entry => entry.may_reuse) == [false, false, true, false]
+  expect "{entries[3].date}" == "2020-06-30"
+}
+
+test "a file saved on Windows reads the same" {
+  expect parse("\u{feff}" + sample.replace("\n", "\r\n")) == parse(sample)
+}
+
+test "reuse counts after a title, and not inside one" {
+  expect parse(`2020-01-01 publish /a "A" reuse`)[0].may_reuse
+  expect not parse(`2020-01-01 publish /a "Waste and reuse"`)[0].may_reuse
+}
+
+test "a mistake is reported with its line" {
+  (line, problem) = each(
+    ("retire /a", Problem.bad_date),
+    ("reuse", Problem.bad_date),
+    ("2021-02-29 retire /a", Problem.bad_date),
+    ("2019-12-31 retire /a", Problem.out_of_order),
+    ("2020-01-01", Problem.bad_operation),
+    ("2020-01-01 rename /a /b", Problem.bad_operation),
+    ("2020-01-01 move /a", Problem.bad_operation),
+    ("2020-01-01 publish /a", Problem.bad_operation),
+    (`2020-01-01 publish /a "A`, Problem.bad_operation),
+    (`2020-01-01 retire /a "A"`, Problem.bad_operation),
+    ("2020-01-01 move /a b", Problem.bad_address),
+  )
+  expect parse("2020-01-01 retire /z\n{line}") fails InvalidLine { line_number: 2, problem }
+}
+
+test "bytes that aren't text are refused" {
+  expect parse([0xff]) fails InvalidLine { line_number: 1, problem: :not_utf8 }
+}
+
+test "a damaged history is read or refused, and never panics" (position: u16, new_byte: u8?) {
+  var damaged = copy sample.bytes
+  index = Int(position) % damaged.size
+  if new_byte is some(byte) { damaged[index] = byte } else { damaged.truncate(index) }
+  _ = parse(damaged) catch invalid {
+    expect 1 <= invalid.line_number <= 7
+    return
+  }
+}
