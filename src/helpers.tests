@@ -1,3 +1,7 @@
+import ./address { Address }
+import ./old_site { Page, PageId }
+import ./tree { Tree }
+
 // Turns operations such as "move /a /b" into a history. "publish /a" gets the title "/a".
 pub fn dated(operations: [Text]) -> Text {
   operations
@@ -7,4 +11,13 @@ pub fn dated(operations: [Text]) -> Text {
       else => "2020-01-01 {line}\n"
     })
     .join("")
+}
+
+// Builds a tree from lines such as "/a 1" or "/a 1 2 3", where pages 2 and 3 were merged into 1.
+pub fn tree_of(listing: [Text]) -> Tree {
+  Tree.of(listing.map(line => {
+    words = line.words().list()
+    ids = words[1..].map(word => PageId(word.to_int() else panic("a page's number")))
+    Page { address: Address(words[0]), id: ids[0], absorbed: ids[1..] }
+  }))
 }

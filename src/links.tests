@@ -1,0 +1,51 @@
+import ./helpers { tree_of }
+
+// Each listing is the whole tree after one operation.
+fn links_after(listings: [List<Text>]) -> Links {
+  var links = Links.new()
+  for listing in listings { links.update(tree_of(listing), may_reuse: false) }
+  links
+}
+
+test "a chain of moves is shortened to one step" {
+  links = links_after([["/a 1"], ["/b 1"], ["/c 1"]])
+  expect links.answer(each("/a", "/b")) == :redirect("/c")
+  expect links.answer("/c") == :page and links.answer("/d") == :no_page
+}
+
+test "a page may go back to an address of its own" {
+  links = links_after([["/a 1"], ["/b 1"], ["/a 1"]])
+  expect links.answer("/a") == :page and links.answer("/b") == :redirect("/a")
+}
+
+test "a merged page's addresses follow the survivor" {
+  links = links_after([["/a 1", "/b 2"], ["/b 2 1"], ["/c 2 1"]])
+  expect links.answer("/a") == :redirect("/c")
+}
+
+test "an old address can't be taken by accident" {
+  var links = links_after([["/a 1"], ["/b 1"]])
+  expect links.update(tree_of(["/a 2", "/b 1"]), may_reuse: false) fails AddressInUse {
+    address: "/a",
+    leads_to: "/b",
+  }
+
+  expect links.answer("/a") == :redirect("/b")
+}
+
+test "a reused address follows its new page, and never goes back to the first" {
+  var links = links_after([["/a 1"], ["/b 1"], ["/c 1"]])
+  links.update(tree_of(["/b 2", "/c 1"]), may_reuse: true)
+  expect links.answer("/b") == :page and links.answer("/a") == :redirect("/c")
+
+  links.update(tree_of(["/d 2", "/c 1"]), may_reuse: false)
+  expect links.answer("/b") == :redirect("/d")
+
+  links.update(tree_of(["/c 1"]), may_reuse: false)
+  expect links.answer("/b") == :no_page
+}
+
+test "a retired page's addresses are free, and don't lead to a page that takes one of them" {
+  links = links_after([["/a 1"], ["/b 1"], [], ["/b 2"]])
+  expect links.answer("/a") == :no_page and links.answer("/b") == :page
+}

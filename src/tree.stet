@@ -1,0 +1,44 @@
+// The live pages at one moment, as the Python module reports them.
+import ./address { Address }
+import ./old_site { Page, PageId }
+
+pub type Tree {
+  pub readonly ids: Map<Address, PageId> = Map(),
+
+  // Where each page is now. One that was merged is where its survivor is, and one that was retired
+  // has no entry.
+  pub readonly addresses: Map<PageId, Address> = Map(),
+}
+  claim every address, id in @ids { @addresses.get(id) == address }
+  claim every _, address in @addresses { @ids.has(address) }
+
+pub fn Tree.empty() -> Tree { Tree {} }
+
+pub fn Tree.of(pages: [Page]) -> Tree {
+  // The tree has each page that's listed, at its address, and no other.
+  claim result.ids.size == pages.size
+  claim every page in pages { result.ids.get(page.address) == page.id }
+
+  var tree = Tree {}
+  for page in pages {
+    tree.add_page(page.address, page.id)
+    for id in page.absorbed { tree.add_absorbed(page.address, id) }
+  }
+
+  tree
+}
+
+fn Tree.add_page(edit self, address: Address, id: PageId) {
+  if @ids.has(address) or @addresses.has(id) { panic("the Python module listed a page twice") }
+  @ids[address] = id
+  @addresses[id] = address
+}
+
+fn Tree.add_absorbed(edit self, address: Address, id: PageId) {
+  require @ids.has(address)
+
+  if @addresses.has(id) { panic("the Python module listed a merged page twice") }
+  @addresses[id] = address
+}
+
+pub fn Tree.is_live(self, address: Address) -> Bool { @ids.has(address) }
