@@ -1,31 +1,45 @@
-// oldlinks HISTORY
+// oldlinks rules HISTORY
 //
-// Reads a history of changes to a web site.
+// Replays a history of changes to a web site, through the web office's Python module and through
+// the redirect upkeep that replaces its own.
 import cli
 import io
 import system
-import ./history
+import ./history { Entry, InvalidLine }
+import ./replay { RefusedLine, Replay }
 
-// Reads a history of changes to a web site, and counts its operations.
-data Options { file: cli.FileOrDash }
+// Replays a history of changes to a web site, to see where its old addresses lead.
+data Options { command: Command }
 
-Options is cli.Cli { file as "HISTORY" }
+type Command =
+  | rules(history: cli.FileOrDash)  // print the new redirects
 
-fn run(options: Options) {
-  entries = history.parse(io.reader_or_stdin(options.file.path()).read_all())
-  Console.print(entries.size.with_noun("operation", "operations"))
+Options is cli.Cli { command as "COMMAND" }
+
+fn read_history(file: cli.FileOrDash) -> List<Entry> {
+  history.parse(io.reader_or_stdin(file.path()).read_all())
+}
+
+fn print_rules(entries: [Entry]) -> u8 {
+  io.write_stdout(Replay.of(entries).links.rules.listing())
+  0
+}
+
+fn run(command: Command) -> u8 {
+  match command {
+    :rules(file) => print_rules(read_history(file))
+  }
 }
 
 fn main() -> u8 {
   options = cli.read<Options>("oldlinks") catch e { return cli.report(e) }
-  run(options) catch failure {
+  run(options.command) catch failure {
     message = match failure {
       io.Error(e) => "{e}"
-      history.InvalidLine(e) => "line {e.line_number}: {e.problem.message}"
+      InvalidLine(e) => "line {e.line_number}: {e.problem.message}"
+      RefusedLine(e) => "line {e.line_number}: {e.reason}"
     }
 
-    return io.report(2, "oldlinks: {system.unquoted_line(message)}")
+    io.report(2, "oldlinks: {system.unquoted_line(message)}")
   }
-
-  0
 }

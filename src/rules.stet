@@ -19,3 +19,8 @@ pub fn Rules.covering(destinations: Destinations) -> Rules {
 }
 
 pub fn Rules.target(self, address: Address) -> Address? { @exact.get(address) }
+
+// Lists the rules in the order of their addresses, one on each line.
+pub fn Rules.listing(self) -> Text {
+  @exact.map((address, target) => "{address} -> {target}\n").sorted().join("")
+}
