@@ -40,3 +40,8 @@ pub fn Site.apply(edit self, operation: Operation) {
     :retire(address) => @retire(address)
   }
 }
+
+// Returns the address of the page that a visit to `start` ended at.
+pub fn Visit.destination(self, start: Address) -> Address? {
+  if @ending is :page { @hops.last() else start } else { none }
+}

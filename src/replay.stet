@@ -1,4 +1,5 @@
 // Applies a history's operations to the Python module's tree, with the new upkeep following along.
+import ./audit { Findings }
 import ./history { Entry }
 import ./links { AddressInUse, Links }
 import ./old_site { Refused, Site }
@@ -31,4 +32,10 @@ pub fn Replay.apply(edit self, entry: Entry) {
 
     fail RefusedLine { line_number: entry.line_number, reason }
   }
+}
+
+// Tries every address ever published against both sets of redirects.
+pub fn Replay.audit(self) -> Findings {
+  addresses = @links.owners.keys()
+  audit.compare(addresses, @site.visit_all(addresses), @links)
 }

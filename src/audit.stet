@@ -1,0 +1,76 @@
+// Compares where each address leads under the old redirects and under the new.
+import ./address { Address }
+import ./links { Links }
+import ./old_site { PageId, Visit }
+
+// Only the old redirects can loop or lead nowhere: see the claims on Links.answer.
+pub table Fault | label: Str | heading: Str {
+  looping       | "loop"     | "Loops"
+  dead_end      | "dead end" | "Dead ends"
+  differs       | "differs"  | "Differing destinations"
+}
+
+pub data Finding { visit: Visit, verdict: Verdict }
+
+// It names pages by number, so a finding stays the same while they are only renamed.
+pub data Verdict { fault: Fault, old_page: PageId?, new_page: PageId? }
+
+pub type Findings = Map<Address, Finding>
+
+// Both sides end at the same page, or both say at once that there's none.
+spec fn is_sound(address: Address, visit: Visit, new_destination: Address?) -> Bool {
+  match new_destination {
+    some(page) => visit.ending == :page and (visit.hops.last() else address) == page
+    none => visit.ending == :not_found and visit.hops.size == 0
+  }
+}
+
+pub fn fault_of(address: Address, visit: Visit, new_destination: Address?) -> Fault? {
+  claim (result is none) == is_sound(address, visit, new_destination)
+
+  match visit.ending {
+    :circle | :too_many_hops => :looping
+    :not_found => if visit.hops.is_empty() and new_destination is none { none } else { :dead_end }
+    :page => if visit.destination(address) == new_destination { none } else { :differs }
+  }
+}
+
+// `visits` holds what the old module did with each of `addresses`.
+pub fn compare(addresses: [Address], visits: [Visit], links: Links) -> Findings {
+  require visits.size == addresses.size
+
+  // Nothing goes unreported.
+  claim every at, address in addresses {
+    result.has(address) or is_sound(address, visits[at], links.destination(address))
+  }
+
+  // Nothing is reported without cause.
+  claim every address, finding in result {
+    not is_sound(address, finding.visit, links.destination(address))
+  }
+
+  var findings = Map<Address, Finding>()
+  for at, address in addresses {
+    visit = visits[at]
+    new_destination = links.destination(address)
+    fault = fault_of(address, visit, new_destination) else continue
+    old_page = page_at(links, visit.destination(address))
+    new_page = page_at(links, new_destination)
+    findings[address] = Finding { visit, verdict: Verdict { fault, old_page, new_page } }
+  }
+
+  findings
+}
+
+fn page_at(links: Links, address: Address?) -> PageId? { links.tree.ids.get(try address) }
+
+// Returns the addresses whose finding is new, or isn't what it was.
+pub fn arisen(before: Findings, after: Findings) -> List<Address> {
+  after.filter_map((address, finding) => {
+    if before.get(address)?.verdict == finding.verdict { none } else { address }
+  })
+}
+
+pub fn cleared(before: Findings, after: Findings) -> List<Address> {
+  before.filter_map((address, _) => if after.has(address) { none } else { address })
+}
