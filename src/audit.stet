@@ -5,9 +5,9 @@ import ./old_site { PageId, Visit }
 
 // Only the old redirects can loop or lead nowhere: see the claims on Links.answer.
 pub table Fault | label: Str | heading: Str {
-  looping       | "loop"     | "Loops"
-  dead_end      | "dead end" | "Dead ends"
-  differs       | "differs"  | "Differing destinations"
+  looping       | "loop"     | "loops"
+  dead_end      | "dead end" | "dead ends"
+  differs       | "differs"  | "differing destinations"
 }
 
 pub data Finding { visit: Visit, verdict: Verdict }

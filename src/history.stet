@@ -76,3 +76,15 @@ fn split_title(line: Str) -> (Str, Str?) {
 }
 
 fn parse_address(word: Str) -> Address { Address.read(word) else fail Problem.bad_address }
+
+// Returns the operation as a history has it, but without a title.
+pub fn Entry.summary(self) -> Text {
+  operation = match @operation {
+    :publish(address, _) => "publish {address}"
+    :move(from, to) => "move {from} {to}"
+    :merge(from, into) => "merge {from} {into}"
+    :retire(address) => "retire {address}"
+  }
+
+  "{@date} {operation}{if @may_reuse { " reuse" } else { "" }}"
+}

@@ -1,3 +1,4 @@
+// oldlinks check HISTORY
 // oldlinks rules HISTORY
 //
 // Replays a history of changes to a web site, through the web office's Python module and through
@@ -7,17 +8,31 @@ import io
 import system
 import ./history { Entry, InvalidLine }
 import ./replay { RefusedLine, Replay }
+import ./report { Report }
 
 // Replays a history of changes to a web site, to see where its old addresses lead.
 data Options { command: Command }
 
 type Command =
+  | check(history: cli.FileOrDash)  // compare the old redirects with the new after each operation
   | rules(history: cli.FileOrDash)  // print the new redirects
 
 Options is cli.Cli { command as "COMMAND" }
 
 fn read_history(file: cli.FileOrDash) -> List<Entry> {
   history.parse(io.reader_or_stdin(file.path()).read_all())
+}
+
+// Exits with 1 if anything was found, even if a later operation cleared it.
+fn check(entries: [Entry]) -> u8 {
+  var replay = Replay.new(), report = Report.new()
+  for entry in entries {
+    replay.apply(entry)
+    io.write_stdout(report.add(entry, replay))
+  }
+
+  io.write_stdout(report.summary(replay))
+  if report.is_clean() { 0 } else { 1 }
 }
 
 fn print_rules(entries: [Entry]) -> u8 {
@@ -27,6 +42,7 @@ fn print_rules(entries: [Entry]) -> u8 {
 
 fn run(command: Command) -> u8 {
   match command {
+    :check(file) => check(read_history(file))
     :rules(file) => print_rules(read_history(file))
   }
 }
