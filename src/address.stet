@@ -14,3 +14,21 @@ fn is_address(text: Str) -> Bool {
 
 // Reads an address as people write it, with or without a slash at the end.
 pub fn Address.read(text: Str) -> Address? { Address.of(text.trim_suffix("/")) }
+
+// Returns none for a page that's directly below the home page.
+pub fn Address.parent(self) -> Address? {
+  (folder, _) = Str(self).cut_last('/')
+  if folder.is_empty() { none } else { Address(folder) }
+}
+
+pub fn Address.name(self) -> Str {
+  (_, name) = Str(self).cut_last('/')
+  name else panic("an address starts with a slash")
+}
+
+// Returns where this address ends up if the folder `from`, which holds it or is it, becomes `to`.
+pub fn Address.moved(self, from: Address, to: Address) -> Address {
+  require Str(self).starts_with(Str(from))
+
+  Address(Str(to) + Str(self).trim_prefix(Str(from)))
+}

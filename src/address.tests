@@ -11,3 +11,13 @@ test "text that isn't one page's address is refused" {
   expect Address.read(each("", "/", "physics", "//a", "/a//b", "/a//", "/a/./b", "/a/..")) is none
   expect Address.read(each("/a b", "/a?b", "/a#b", "/a/*", "/a\"", "/a\tb", "/a\u{1b}")) is none
 }
+
+test "an address has a parent and a name" {
+  expect Address("/a/b/c").parent() == "/a/b" and Address("/a/b/c").name() == "c"
+  expect Address("/a").parent() is none and Address("/a").name() == "a"
+}
+
+test "an address moves with its folder" {
+  expect Address("/a/a/x").moved("/a", "/b/c") == "/b/c/a/x"
+  expect Address("/a").moved("/a", "/b") == "/b"
+}

@@ -2,7 +2,7 @@
 // afresh from where those pages are now. So no rule is ever built on another, and no chain forms.
 import ./address { Address }
 import ./old_site { PageId }
-import ./rules { Destinations, Rules }
+import ./rules { Rules, Targets }
 import ./tree { Tree }
 
 pub type Links {
@@ -109,7 +109,7 @@ fn first_reuse(owners: Map<Address, PageId>, tree: Tree) -> AddressInUse? {
   none
 }
 
-fn destinations(owners: Map<Address, PageId>, tree: Tree) -> Destinations {
+fn destinations(owners: Map<Address, PageId>, tree: Tree) -> Targets {
   claim every address, id in owners {
     tree.ids.has(address) or (result.has(address) and result[address] == tree.addresses.get(id))
   }

@@ -49,3 +49,23 @@ test "a retired page's addresses are free, and don't lead to a page that takes o
   links = links_after([["/a 1"], ["/b 1"], [], ["/b 2"]])
   expect links.answer("/a") == :no_page and links.answer("/b") == :page
 }
+
+test "a folder rule gives way to a live page, and never leads to a missing one" {
+  var links = links_after([["/a 1", "/a/x 2", "/a/y 3"], ["/b 1", "/b/x 2", "/b/y 3"]])
+  links.update(tree_of(["/a 4", "/a/z 5", "/b 1", "/b/x 2", "/b/y 3", "/b/z 6"]), may_reuse: true)
+  expect links.rules.listing() == "/a/* -> /b/*\n"
+  expect links.answer(each("/a", "/a/z")) == :page
+  expect links.answer("/a/x") == :redirect("/b/x") and links.answer("/a/typo") == :no_page
+}
+
+test "a folder rule doesn't send a retired page's link to its replacement" {
+  kept: List<Text> = ["/b 1", "/b/x 2", "/b/y 3"]
+  links = links_after([
+    ["/a 1", "/a/x 2", "/a/y 3", "/a/z 4"],
+    kept + ["/b/z 4"],
+    kept,
+    kept + ["/b/z 5"],
+  ])
+  expect links.rules.listing() == "/a/* -> /b/*\n/a/z gone\n"
+  expect links.answer("/a/z") == :no_page
+}
