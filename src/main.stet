@@ -1,11 +1,13 @@
 // oldlinks check HISTORY
 // oldlinks rules HISTORY
+// oldlinks trace HISTORY ADDRESS...
 //
 // Replays a history of changes to a web site, through the web office's Python module and through
 // the redirect upkeep that replaces its own.
 import cli
 import io
 import system
+import ./address { Address }
 import ./history { Entry, InvalidLine }
 import ./replay { RefusedLine, Replay }
 import ./report { Report }
@@ -16,6 +18,10 @@ data Options { command: Command }
 type Command =
   | check(history: cli.FileOrDash)  // compare the old redirects with the new after each operation
   | rules(history: cli.FileOrDash)  // print the new redirects
+  | trace(history: cli.FileOrDash, addresses: Addresses)  // show where addresses lead at the end
+
+type Addresses = List<Text> where it.size > 0
+data NotAnAddress { text: Text }
 
 Options is cli.Cli { command as "COMMAND" }
 
@@ -40,10 +46,17 @@ fn print_rules(entries: [Entry]) -> u8 {
   0
 }
 
+fn print_routes(entries: [Entry], texts: [Text]) -> u8 {
+  addresses = texts.map(text => Address.read(text) else fail NotAnAddress { text })
+  io.write_stdout(report.routes(Replay.of(entries), addresses))
+  0
+}
+
 fn run(command: Command) -> u8 {
   match command {
     :check(file) => check(read_history(file))
     :rules(file) => print_rules(read_history(file))
+    :trace(file, addresses) => print_routes(read_history(file), addresses)
   }
 }
 
@@ -53,6 +66,7 @@ fn main() -> u8 {
     message = match failure {
       io.Error(e) => "{e}"
       InvalidLine(e) => "line {e.line_number}: {e.problem.message}"
+      NotAnAddress(e) => "{e.text}: {history.Problem.bad_address.message}"
       RefusedLine(e) => "line {e.line_number}: {e.reason}"
     }
 

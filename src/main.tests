@@ -118,3 +118,21 @@ test "a title can't send escape codes to the terminal" with scenarios {
     expect run_command("check -", input: input).stdout.contains("\"\u{fffd}[2J\"")
   })
 }
+
+test "trace shows both routes from each address" with scenarios {
+  stdout = """
+    old: /a -> /b -> /c "/a"
+    new: /a -> /c "/a"
+    old: /c "/a"
+    new: /c "/a"
+    old: /b/typo -> /c/typo (not found)
+    new: /b/typo (not found)
+
+    """
+  with_tool(() => {
+    expect run_command("trace history /a/ /c /b/typo") == CommandResult { stdout }
+    expect run_command("trace history a")
+      == refusal("a: expected an address such as /science/physics")
+    expect run_command("trace history").exit_code == 2
+  })
+}

@@ -54,6 +54,17 @@ pub fn Report.summary(self, replay: Replay) -> Text {
   totals + unicode.format_table(rows, [:left, :right, :right])
 }
 
+// Shows where each address leads on both sides, whether or not they agree.
+pub fn routes(replay: Replay, addresses: [Address]) -> Text {
+  var text = ""
+  for at, visit in replay.site.visit_all(addresses) {
+    text.add("old: {old_route(replay.site, addresses[at], visit)}\n")
+    text.add("new: {new_route(replay, addresses[at])}\n")
+  }
+
+  text
+}
+
 fn old_route(site: Site, address: Address, visit: Visit) -> Text {
   path = ([address] + visit.hops).map(step => "{step}").join(" -> ")
   ending: Text = match visit.ending {
