@@ -136,3 +136,32 @@ test "trace shows both routes from each address" with scenarios {
     expect run_command("trace history").exit_code == 2
   })
 }
+
+const university: [u8] = embed "../examples/university.history"
+
+test "the example university has two faults of each kind, and needs eight rules" with scenarios {
+  summary = """
+    23 operations, 27 addresses ever published, 9 live pages.
+    Addresses with            ever  now
+      loops                      2    2
+      dead ends                  2    2
+      differing destinations     2    2
+
+    """
+  rules = """
+    /botany/* -> /biology/*
+    /botany/garden -> /garden
+    /botany/herbarium gone
+    /computing/* -> /informatics/*
+    /plants/* -> /biology/*
+    /plants/garden -> /garden
+    /plants/herbarium gone
+    /zoology/* -> /biology/*
+
+    """
+  input = university.utf8() else panic("the example is text")
+  with_tool(() => {
+    expect run_command("check -", input: input).stdout.ends_with(summary)
+    expect run_command("rules -", input: input) == CommandResult { stdout: rules }
+  })
+}

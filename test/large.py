@@ -1,0 +1,112 @@
+#!/usr/bin/env python3
+"""Runs the built program, $PROGRAM, on decades of a large site, and on a very deep one.
+
+The printed rules are read back and tried here, as a web server would use them. To time a larger site,
+pass its number of departments.
+"""
+import os
+import random
+import subprocess
+import sys
+import time
+
+
+def is_within(path, folder):
+    return path == folder or path.startswith(folder + "/")
+
+
+class History:
+    def __init__(self):
+        self.lines = []
+        self.leads_to = {}  # every address ever published -> where its page is, or None
+
+    def live(self):
+        return [path for path, now in self.leads_to.items() if path == now]
+
+    def publish(self, path):
+        self.record(f'publish {path} "Page {len(self.lines)}"', [path])
+
+    def relocate(self, verb, old, new=None):
+        arrivals = []
+        for path, now in self.leads_to.items():
+            if now and is_within(now, old):
+                self.leads_to[path] = new and new + now[len(old):]
+                arrivals.append(self.leads_to[path])
+        self.record(f"{verb} {old} {new or ''}", filter(None, arrivals))
+
+    def record(self, line, arrivals):
+        arrivals = {path: path for path in arrivals}
+        reuses = any(self.leads_to.get(path) not in (None, path) for path in arrivals)
+        self.leads_to.update(arrivals)
+        self.lines.append(f"2020-01-01 {line}{' reuse' if reuses else ''}\n")
+
+
+def university(departments):
+    """Each department has 21 pages, and on average is changed five times."""
+    rng, history = random.Random(1), History()
+    for number in range(departments):
+        history.publish(f"/dept{number}")
+        for section in ["staff", "courses", "research", "news"]:
+            history.publish(f"/dept{number}/{section}")
+            for page in rng.sample(range(30), 4):
+                history.publish(f"/dept{number}/{section}/page{page}")
+    for _ in range(departments * 5):
+        live = history.live()
+        first, second = rng.sample([path for path in live if path.count("/") == 1], 2)
+        page = rng.choice([path for path in live if path.count("/") > 1])
+        free = rng.choice(sorted({f"/dept{n}" for n in range(departments * 3)} - set(live)))
+        history.relocate(*rng.choices(
+            [("move", first, free), ("merge", first, second), ("move", page, free), ("retire", page)],
+            weights=[12, 1, 1, 4],
+        )[0])
+    return history
+
+
+def deep(levels):
+    history = History()
+    for level in range(1, levels + 1):
+        history.publish("/a" * level)
+    history.relocate("move", "/a", "/b")
+    return history
+
+
+def run(command, history, exit_code, *addresses):
+    started = time.monotonic()
+    result = subprocess.run(
+        [os.environ["PROGRAM"], command, "-", *addresses],
+        input="".join(history.lines), capture_output=True, text=True,
+    )
+    assert (result.returncode, result.stderr) == (exit_code, ""), (result.returncode, result.stderr)
+    print(f"{command}: {len(history.lines)} operations in {time.monotonic() - started:.1f} s")
+    return result.stdout
+
+
+def follow(rules, path):
+    if path in rules:
+        return rules[path]
+    folder = path
+    while folder and f"{folder}/*" not in rules:
+        folder = folder.rpartition("/")[0]
+    target = rules.get(f"{folder}/*")
+    return target and target.removesuffix("/*") + path[len(folder):]
+
+
+def check(history, exit_code):
+    rules = {}
+    for line in run("rules", history, 0).splitlines():
+        source, *_, target = line.split()
+        rules[source] = None if target == "gone" else target
+    old_addresses = {path: now for path, now in history.leads_to.items() if path != now}
+    for path, now in old_addresses.items():
+        assert follow(rules, path) == now, (path, now, follow(rules, path))
+    print(f"{len(rules)} rules for {len(old_addresses)} old addresses")
+
+    path, now = next((path, now) for path, now in old_addresses.items() if now)
+    assert f'\nnew: {path} -> {now} "' in run("trace", history, 0, path)
+
+    totals = f"{len(history.leads_to):,} addresses ever published, {len(history.live()):,} live pages."
+    assert totals in run("check", history, exit_code), totals
+
+
+check(university(int(sys.argv[1]) if sys.argv[1:] else 40), exit_code=1)
+check(deep(300), exit_code=0)
