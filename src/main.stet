@@ -64,6 +64,7 @@ fn main() -> u8 {
   options = cli.read<Options>("oldlinks") catch e { return cli.report(e) }
   run(options.command) catch failure {
     message = match failure {
+      io.Error(e) if e.reason is :closed => return 141  // As other commands do after `| head`.
       io.Error(e) => "{e}"
       InvalidLine(e) => "line {e.line_number}: {e.problem.message}"
       NotAnAddress(e) => "{e.text}: {history.Problem.bad_address.message}"

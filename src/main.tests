@@ -1,5 +1,5 @@
 // These tests run the real main, with the real Python module, on a simulated machine.
-import server/scenarios { CommandResult, run_command }
+import server/scenarios { CommandResult, run_command, start_command }
 import ./helpers { dated }
 
 const renames = dated(["publish /a", "move /a /b", "move /b /c"])
@@ -163,5 +163,13 @@ test "the example university has two faults of each kind, and needs eight rules"
   with_tool(() => {
     expect run_command("check -", input: input).stdout.ends_with(summary)
     expect run_command("rules -", input: input) == CommandResult { stdout: rules }
+  })
+}
+
+test "a reader that goes away ends the command with 141" with scenarios {
+  with_tool(() => {
+    process = start_command("check history")
+    process.close_output()
+    expect process.wait_for_exit(1m) == 141
   })
 }
