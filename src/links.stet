@@ -48,6 +48,8 @@ pub fn Links.answer(self, address: Address) -> Answer {
 
 // Returns the address of the page that a visitor ends up at.
 pub fn Links.destination(self, address: Address) -> Address? {
+  claim if @owners.get(address) is some(id) { result == @tree.addresses.get(id) }
+
   match @answer(address) {
     :page => address
     :redirect(target) => target
@@ -60,10 +62,7 @@ pub fn Links.update(edit self, take tree: Tree, may_reuse: Bool) {
   claim if succeeds { identical(@tree, old tree) } else { identical(self, old self) }
 
   // It's refused just when a page would take another live page's old address by accident.
-  claim fails
-    == (not may_reuse and any address, id in old @owners {
-      (old tree).ids.has(address) and (old tree).addresses.get(id) is some(now) and now != address
-    })
+  claim fails == (not may_reuse and takes_an_address(old @owners, old tree))
 
   // An address belongs to the page that's live there, and otherwise stays with the page that it
   // had.

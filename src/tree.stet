@@ -19,10 +19,15 @@ pub fn Tree.of(pages: [Page]) -> Tree {
   claim result.ids.size == pages.size
   claim every page in pages { result.ids.get(page.address) == page.id }
 
+  // A page that was merged is found at its survivor's address.
+  claim every page in pages {
+    every id in page.absorbed { result.addresses.get(id) == page.address }
+  }
+
   var tree = Tree {}
   for page in pages {
     tree.add_page(page.address, page.id)
-    for id in page.absorbed { tree.add_absorbed(page.address, id) }
+    tree.add_absorbed(page.address, page.absorbed)
   }
 
   tree
@@ -34,11 +39,16 @@ fn Tree.add_page(edit self, address: Address, id: PageId) {
   @addresses[id] = address
 }
 
-fn Tree.add_absorbed(edit self, address: Address, id: PageId) {
+fn Tree.add_absorbed(edit self, address: Address, absorbed: [PageId]) {
   require @ids.has(address)
+  claim identical(@ids, old @ids)
+  claim every id in absorbed { @addresses.get(id) == address }
+  claim every id, earlier in old @addresses { @addresses.get(id) == earlier }
 
-  if @addresses.has(id) { panic("the Python module listed a merged page twice") }
-  @addresses[id] = address
+  for id in absorbed {
+    if @addresses.has(id) { panic("the Python module listed a merged page twice") }
+    @addresses[id] = address
+  }
 }
 
 pub fn Tree.is_live(self, address: Address) -> Bool { @ids.has(address) }
