@@ -15,3 +15,21 @@
 4. A link to a retired page never lands on some other page, unless one is put at that very address.
 5. After each operation, every address ever published is tried against both sets of redirects, and no
    loop, dead end or differing destination goes unreported.
+
+## Other rules
+- An address has at least one name, so the home page can't be changed or merged into. A slash at the
+  end is dropped, and otherwise addresses are compared as they are spelled, including case and `%20`.
+- An address can't have an empty name, `.`, `..`, a space, a control character, `"`, `#`, `*` or `?`.
+- A page is published or moved only to a free address, directly below a live page or the home page.
+- In a merge, pages with the same name are merged too, at every level. The page that was already there
+  keeps its title.
+- A page needs no `reuse` to go back to an old address of its own, or to take a retired page's.
+- A reused address follows its new page from then on. It doesn't go back if that page is retired.
+- One `reuse` covers every address that its operation takes, and it's harmless where none is taken.
+- A refused operation ends the replay. What `check` has printed by then stands, with no summary.
+- A loop is a redirect back to an address already visited, or more than 20 in a row, as in a browser.
+- A dead end is a redirect that ends at no page, even for a retired one, or no answer for a live page.
+  A retired page's address that's simply not found is no fault.
+- A finding is printed when it arises, when its kind or either side's page changes, and when it clears.
+  `check` exits with 1 even if all of them cleared.
+- If a whole-folder rule would save no lines, exact rules are used.
