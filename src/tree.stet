@@ -24,6 +24,11 @@ pub fn Tree.of(pages: [Page]) -> Tree {
     every id in page.absorbed { result.addresses.get(id) == page.address }
   }
 
+  // No other page is found anywhere, so a retired one has no address.
+  claim every id, _ in result.addresses {
+    any page in pages { page.id == id or page.absorbed.has(id) }
+  }
+
   var tree = Tree {}
   for page in pages {
     tree.add_page(page.address, page.id)
@@ -44,6 +49,7 @@ fn Tree.add_absorbed(edit self, address: Address, absorbed: [PageId]) {
   claim identical(@ids, old @ids)
   claim every id in absorbed { @addresses.get(id) == address }
   claim every id, earlier in old @addresses { @addresses.get(id) == earlier }
+  claim every id, _ in @addresses { (old @addresses).has(id) or absorbed.has(id) }
 
   for id in absorbed {
     if @addresses.has(id) { panic("the Python module listed a merged page twice") }
