@@ -2,100 +2,7 @@
 import ./address { Address }
 import ./helpers { dated }
 import ./history
-
-// With so few names, and picks among the live pages, addresses are often reused and merged.
-type Name = a | b | c
-type Pick = Int where 0 <= it < 12
-
-type Step =
-  | publish(below: Pick, Name)
-  | move(Pick, below: Pick, Name)
-  | merge(Pick, into: Pick)
-  | retire(Pick)
-
-// The model has no page numbers and no rules. It rewrites every address's destination by hand.
-data Model {
-  live: List<Text> = [],
-  leads_to: Map<Text, Text?> = Map(),
-  old_redirects: Map<Text, Text> = Map(),
-}
-
-fn is_within(path: Str, folder: Str) -> Bool { "{path}/".starts_with("{folder}/") }
-
-fn Model.page(self, pick: Pick) -> Text { @live[pick % @live.size] }
-
-fn Model.place(self, below: Pick, name: Name) -> Text {
-  "{@live.get(below % (@live.size + 1)) else ""}/{name.name}"
-}
-
-// Sends everything within `from` to `to`, or retires it.
-fn Model.relocate(edit self, from: Str, to: Str?) {
-  for _, edit destination in @leads_to {
-    if destination is some(path) and is_within(path, from) {
-      destination = to.map(folder => folder + path.trim_prefix(from))
-    }
-  }
-
-  @live = Set.of(@leads_to.values().filter_map(destination => destination)).keys()
-  if to is some(folder) { @old_redirects[from] = folder }
-}
-
-// Returns the step as a line of a history, or none if the tree can't take it.
-fn Model.apply(edit self, step: Step) -> Text? {
-  if @live.is_empty() and step is not :publish(_, _) { return none }
-  match step {
-    :publish(below, name) => {
-      path = @place(below, name)
-      if @live.has(path) { return none }
-      @live.push(path)
-      "publish {path}"
-    }
-    :move(pick, below, name) => {
-      from = @page(pick)
-      to = @place(below, name)
-      if @live.has(to) or is_within(to, from) { return none }
-      @relocate(from, to)
-      "move {from} {to}"
-    }
-    :merge(pick, into) => {
-      from = @page(pick)
-      to = @page(into)
-      if is_within(to, from) { return none }
-      @relocate(from, to)
-      "merge {from} {to}"
-    }
-    :retire(pick) => {
-      path = @page(pick)
-      @relocate(path, none)
-      "retire {path}"
-    }
-  }
-}
-
-// Gives each live page its own address, and returns whether that took one from another live page.
-fn Model.settle(edit self) -> Bool {
-  reuses = @live.any(path => @leads_to.has(path) and @leads_to[path] is some(now) and now != path)
-  for path in @live { @leads_to[path] = path }
-  reuses
-}
-
-fn Model.fault(self, start: Text) -> audit.Fault? {
-  var path = copy start
-  for hops in 0..=20 {
-    if @live.has(path) {
-      return if @leads_to[start] == path { none } else { :differs }
-    }
-
-    matching = @old_redirects.keys().filter(from => is_within(path, from))
-    from = matching.max_by(folder => folder.size) else {
-      return if hops == 0 and @leads_to[start] is none { none } else { :dead_end }
-    }
-
-    path = @old_redirects[from] + path.trim_prefix(from)
-  }
-
-  :looping
-}
+import ./model { Model, Seed, Step, long_run, opening }
 
 fn expect_agreement(replay: Replay, model: Model) {
   findings = replay.audit()
@@ -111,19 +18,9 @@ fn expect_agreement(replay: Replay, model: Model) {
   }
 }
 
-// Two departments with namesake pages, so that even a short run has folders to move.
-const opening: List<Step> = [
-  :publish(0, :a),
-  :publish(0, :a),
-  :publish(0, :b),
-  :publish(3, :b),
-  :publish(3, :a),
-  :publish(1, :c),
-]
-
-test "a replay agrees with the model after every operation" (steps: List<Step>) {
+fn expect_agreement_throughout(steps: [Step]) {
   var model = Model {}, replay = Replay.new(), lines = List<Text>()
-  for step in opening + steps {
+  for step in steps {
     var line = model.apply(step) else continue
     if model.settle() {
       expect Replay.of(history.parse(dated(lines + [line]))) fails RefusedLine { .. }
@@ -134,4 +31,29 @@ test "a replay agrees with the model after every operation" (steps: List<Step>) 
     lines.push(line)
     expect_agreement(replay, model)
   }
+}
+
+test "a replay agrees with the model after every operation" (steps: List<Step>) {
+  expect_agreement_throughout(opening + steps)
+}
+
+test "a long replay agrees with the model after every operation" (seed: Seed) {
+  expect_agreement_throughout(long_run(seed))
+}
+
+test "what's done to /bio leaves /biology alone" {
+  operation =
+    each("move /bio /life", "move /bio /biology/bio", "merge /bio /biology", "retire /bio")
+  replay = Replay.of(history.parse(dated([
+    "publish /bio",
+    "publish /bio/x",
+    "publish /biology",
+    "publish /biology/y",
+    "publish /biology/z",
+    "retire /biology/z",
+    operation,
+  ])))
+  expect replay.links.answer("/biology") == :page and replay.links.answer("/biology/y") == :page
+  expect replay.links.rules.target("/biology/z") is none
+  expect replay.audit().is_empty()
 }

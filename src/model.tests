@@ -1,0 +1,132 @@
+// A plain model of the spec, and the generated histories that tests put through it.
+import random
+import ./audit { Fault }
+
+// With so few names, and picks among the live pages, addresses are often reused and merged.
+// `ab` begins with one name and ends with another, so a match of part of a name goes wrong on it.
+pub type Name = a | b | c | ab
+pub type Pick = Int where 0 <= it < pick_count
+
+const pick_count = 24
+
+pub type Step =
+  | publish(below: Pick, Name)
+  | move(Pick, below: Pick, Name)
+  | merge(Pick, into: Pick)
+  | retire(Pick)
+
+// The model has no page numbers and no rules. It rewrites every address's destination by hand.
+pub data Model {
+  live: List<Text> = [],
+  leads_to: Map<Text, Text?> = Map(),
+  old_redirects: Map<Text, Text> = Map(),
+}
+
+pub fn is_within(path: Str, folder: Str) -> Bool { "{path}/".starts_with("{folder}/") }
+
+fn Model.page(self, pick: Pick) -> Text { @live[pick % @live.size] }
+
+fn Model.place(self, below: Pick, name: Name) -> Text {
+  "{@live.get(below % (@live.size + 1)) else ""}/{name.name}"
+}
+
+// Sends everything within `from` to `to`, or retires it.
+fn Model.relocate(edit self, from: Str, to: Str?) {
+  for _, edit destination in @leads_to {
+    if destination is some(path) and is_within(path, from) {
+      destination = to.map(folder => folder + path.trim_prefix(from))
+    }
+  }
+
+  @live = Set.of(@leads_to.values().filter_map(destination => destination)).keys()
+  if to is some(folder) { @old_redirects[from] = folder }
+}
+
+// Returns the step as a line of a history, or none if the tree can't take it.
+pub fn Model.apply(edit self, step: Step) -> Text? {
+  if @live.is_empty() and step is not :publish(_, _) { return none }
+  match step {
+    :publish(below, name) => {
+      path = @place(below, name)
+      if @live.has(path) { return none }
+      @live.push(path)
+      "publish {path}"
+    }
+    :move(pick, below, name) => {
+      from = @page(pick)
+      to = @place(below, name)
+      if @live.has(to) or is_within(to, from) { return none }
+      @relocate(from, to)
+      "move {from} {to}"
+    }
+    :merge(pick, into) => {
+      from = @page(pick)
+      to = @page(into)
+      if is_within(to, from) { return none }
+      @relocate(from, to)
+      "merge {from} {to}"
+    }
+    :retire(pick) => {
+      path = @page(pick)
+      @relocate(path, none)
+      "retire {path}"
+    }
+  }
+}
+
+// Gives each live page its own address, and returns whether that took one from another live page.
+pub fn Model.settle(edit self) -> Bool {
+  reuses = @live.any(path => @leads_to.has(path) and @leads_to[path] is some(now) and now != path)
+  for path in @live { @leads_to[path] = path }
+  reuses
+}
+
+pub fn Model.fault(self, start: Text) -> Fault? {
+  var path = copy start
+  for hops in 0..=20 {
+    if @live.has(path) {
+      return if @leads_to[start] == path { none } else { :differs }
+    }
+
+    matching = @old_redirects.keys().filter(from => is_within(path, from))
+    from = matching.max_by(folder => folder.size) else {
+      return if hops == 0 and @leads_to[start] is none { none } else { :dead_end }
+    }
+
+    path = @old_redirects[from] + path.trim_prefix(from)
+  }
+
+  :looping
+}
+
+// Two departments with namesake pages, so that even a short run has folders to move.
+pub const opening: List<Step> = [
+  :publish(0, :a),
+  :publish(0, :a),
+  :publish(0, :b),
+  :publish(3, :b),
+  :publish(3, :a),
+  :publish(1, :c),
+]
+
+// Each run calls Python some thousand times, so there are only a few.
+pub type Seed = Int where 0 <= it < 24
+
+// A generated list of steps is short, and retires as often as it publishes. This one lets a site
+// grow, so that folders move several times and into each other.
+pub fn long_run(seed: Seed) -> List<Step> {
+  var rng = random.new(seed), steps = copy opening
+  for _ in 0..60 {
+    first = Pick(rng.below(pick_count))
+    second = Pick(rng.below(pick_count))
+    name = Name.all[rng.below(Name.all.size)]
+    steps.push(match rng.below(12) {
+      0..=4 => :publish(first, name)
+      5..=9 => :move(first, second, name)
+      10 => :merge(first, second)
+      else => :retire(first)
+    })
+  }
+
+  steps
+}
