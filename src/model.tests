@@ -81,6 +81,10 @@ pub fn Model.settle(edit self) -> Bool {
   reuses
 }
 
+pub fn Model.old_addresses(self) -> List<(Text, Text?)> {
+  @leads_to.filter_map((path, now) => if now == path { none } else { (path, now) })
+}
+
 pub fn Model.fault(self, start: Text) -> Fault? {
   var path = copy start
   for hops in 0..=20 {
@@ -109,12 +113,12 @@ pub const opening: List<Step> = [
   :publish(1, :c),
 ]
 
-// Each run calls Python some thousand times, so there are only a few.
-pub type Seed = Int where 0 <= it < 24
+// A long run through the Python module is slow, so those tests try only a few.
+pub type Seed = u32 where it < 24
 
 // A generated list of steps is short, and retires as often as it publishes. This one lets a site
 // grow, so that folders move several times and into each other.
-pub fn long_run(seed: Seed) -> List<Step> {
+pub fn long_run(seed: u32) -> List<Step> {
   var rng = random.new(seed), steps = copy opening
   for _ in 0..60 {
     first = Pick(rng.below(pick_count))

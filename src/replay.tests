@@ -3,6 +3,7 @@ import ./address { Address }
 import ./helpers { dated }
 import ./history
 import ./model { Model, Seed, Step, long_run, opening }
+import ./shortest_table { fewest_rules }
 
 fn expect_agreement(replay: Replay, model: Model) {
   findings = replay.audit()
@@ -31,6 +32,8 @@ fn expect_agreement_throughout(steps: [Step]) {
     lines.push(line)
     expect_agreement(replay, model)
   }
+
+  expect replay.links.rules.listing().lines().size == fewest_rules(model.old_addresses())
 }
 
 test "a replay agrees with the model after every operation" (steps: List<Step>) {

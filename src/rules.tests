@@ -1,3 +1,6 @@
+import ./model { Model, Name, is_within, long_run }
+import ./shortest_table { Move, fewest_rules }
+
 // Each move is written as "/from /to", or as "/from" alone if the page was retired.
 fn rules_for(moves: [Text]) -> List<Text> {
   destinations = Map.of(moves, line => {
@@ -73,6 +76,12 @@ fn plain_target(folders: [(Text, Text?)], address: Str) -> Text? {
   (try target) + address.trim_prefix(folder)
 }
 
+fn targets_of(moves: [Move]) -> Targets {
+  Map.of(moves, ((from, to)) => (Address(from), to.map(text => Address(text))))
+}
+
+fn Rules.size(self) -> Int { @exact.size + @folders.size }
+
 test "no choice of folder rules would make the table shorter" {
   all = assignments()
   for moves in all {
@@ -80,7 +89,53 @@ test "no choice of folder rules would make the table shorter" {
       folders.size + moves.count(((from, to)) => plain_target(folders, from) != to)
     })
 
-    rules = Rules.covering(Map.of(moves, ((from, to)) => (Address(from), to.map(t => Address(t)))))
-    expect rules.exact.size + rules.folders.size == sizes.min()
+    expect Rules.covering(targets_of(moves)).size() == sizes.min()
+    expect fewest_rules(moves) == sizes.min()
   }
+}
+
+fn expect_shortest(moves: [Move]) {
+  targets = targets_of(moves)
+  rules = Rules.covering(targets)
+  expect rules.size() == fewest_rules(moves)
+
+  // Each whole-folder rule saves a line, compared with exact rules in its place.
+  for folder, _ in rules.folders {
+    var others = copy rules.folders
+    _ = others.swap_remove(folder)
+    exact = targets.count((from, to) => target_by_folder(others, from) != to)
+    expect others.size + exact > rules.size()
+  }
+}
+
+test "the table that a history leaves is as short as it can be" (seed: u32) {
+  var model = Model {}
+  for step in long_run(seed) {
+    _ = model.apply(step)
+    _ = model.settle()
+  }
+
+  expect_shortest(model.old_addresses())
+}
+
+// A folder that went somewhere or was retired, and the pages below it that shared its fate.
+data Rename { from: Folder, to: Folder?, pages: List<Names> }
+type Names = List<Name> where it.size <= 2
+type Folder = List<Name> where 1 <= it.size <= 3
+
+fn path_of(names: [Name]) -> Text { names.map(name => "/{name.name}").join("") }
+
+test "a table of overlapping renames is as short as it can be" (renames: List<Rename>) {
+  var moves = Map<Text, Text?>()
+  for rename in renames {
+    for page in rename.pages {
+      moves[path_of(rename.from + page)] = rename.to.map(folder => path_of(folder + page))
+    }
+  }
+
+  expect_shortest(moves.map((from, to) => (from, to)))
+}
+
+test "pages that moved up to the top get exact rules, since no rule can name the home page" {
+  expect rules_for(["/a/x /x", "/a/y /y"]) == ["/a/x -> /x", "/a/y -> /y"]
 }
