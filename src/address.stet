@@ -15,8 +15,25 @@ fn is_address(text: Str) -> Bool {
 // Reads an address as people write it, with or without a slash at the end.
 pub fn Address.read(text: Str) -> Address? { Address.of(text.trim_suffix("/")) }
 
+// Whole names have to match, so /biology isn't within /bio.
+pub spec fn lies_in(address: Address, folder: Address) -> Bool {
+  address == folder or Str(address).bytes.starts_with(Str(folder).bytes + ['/'])
+}
+
+pub fn Address.is_within(self, folder: Address) -> Bool {
+  claim result == lies_in(self, folder)
+
+  Str(self).starts_with(Str(folder)) and Str(self).get(Str(folder).size) is none | some('/')
+}
+
 // Returns none for a page that's directly below the home page.
 pub fn Address.parent(self) -> Address? {
+  // Going up passes every folder that holds this address, and no other.
+  claim every folder: Address {
+    (lies_in(self, folder) and folder != self)
+      == (result is some(parent) and lies_in(parent, folder))
+  }
+
   (folder, _) = Str(self).cut_last('/')
   if folder.is_empty() { none } else { Address(folder) }
 }
@@ -26,9 +43,16 @@ pub fn Address.name(self) -> Str {
   name else panic("an address starts with a slash")
 }
 
+// `now` is `address` with `to` in place of `from` at its start.
+pub spec fn is_moved(address: Address, from: Address, to: Address, now: Address) -> Bool {
+  Str(address).bytes.strip_prefix(Str(from)) is some(rest)
+    and Str(now).bytes == Str(to).bytes + rest
+}
+
 // Returns where this address ends up if the folder `from`, which holds it or is it, becomes `to`.
 pub fn Address.moved(self, from: Address, to: Address) -> Address {
-  require Str(self).starts_with(Str(from))
+  require @is_within(from)
+  claim is_moved(self, from, to, result)
 
   Address(Str(to) + Str(self).trim_prefix(Str(from)))
 }

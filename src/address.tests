@@ -21,3 +21,8 @@ test "an address moves with its folder" {
   expect Address("/a/a/x").moved("/a", "/b/c") == "/b/c/a/x"
   expect Address("/a").moved("/a", "/b") == "/b"
 }
+
+test "an address is within itself and the folders above it, by whole names" {
+  expect Address("/bio/x").is_within(each("/bio", "/bio/x"))
+  expect not Address("/biology/x").is_within(each("/bio", "/x", "/biology/x/y", "/biology/xy"))
+}

@@ -1,6 +1,6 @@
 // The new table of redirects. An exact rule wins over a whole-folder rule, and a deeper folder's
 // over a shallower one's, so their order doesn't matter.
-import ./address { Address }
+import ./address { Address, is_moved, lies_in }
 import ./folder_plan
 
 // Where each of some addresses leads. None means that it's gone, and mustn't be redirected.
@@ -25,12 +25,47 @@ pub fn Rules.covering(destinations: Targets) -> Rules {
 }
 
 pub fn Rules.target(self, address: Address) -> Address? {
+  claim if @exact.has(address) {
+    result == @exact[address]
+  } else {
+    follows_deepest(@folders, address, result)
+  }
+
   if @exact.has(address) { @exact[address] } else { target_by_folder(@folders, address) }
 }
 
+// The rule of the deepest folder that holds an address applies, and keeps the rest of the address.
+spec fn follows_deepest(folders: Targets, address: Address, target: Address?) -> Bool {
+  (target is none or any folder, _ in folders { lies_in(address, folder) })
+    and every folder, rule in folders {
+      if is_deepest(folders, folder, address) { is_renamed(address, folder, rule, target) }
+    }
+}
+
+spec fn is_deepest(folders: Targets, folder: Address, address: Address) -> Bool {
+  lies_in(address, folder) and every other, _ in folders {
+    if lies_in(address, other) { lies_in(folder, other) }
+  }
+}
+
+spec fn is_renamed(address: Address, folder: Address, rule: Address?, target: Address?) -> Bool {
+  match rule {
+    some(to) => target is some(now) and is_moved(address, folder, to, now)
+    none => target is none
+  }
+}
+
 fn target_by_folder(folders: Targets, address: Address) -> Address? {
+  claim follows_deepest(folders, address, result)
+
   var folder = address
-  while not folders.has(folder) { folder = try folder.parent() }
+  while not folders.has(folder) {
+    invariant lies_in(address, folder)
+    invariant every other, _ in folders { lies_in(address, other) == lies_in(folder, other) }
+
+    folder = try folder.parent()
+  }
+
   address.moved(folder, try folders[folder])
 }
 
