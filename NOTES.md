@@ -27,6 +27,7 @@
 - A reused address follows its new page from then on. It doesn't go back if that page is retired.
 - One `reuse` covers every address that its operation takes, and it's harmless where none is taken.
 - A refused operation ends the replay. What `check` has printed by then stands, with no summary.
+- An operation is also refused if the Python module then lists other pages than it should have left.
 - A loop is a redirect back to an address already visited, or more than 20 in a row, as in a browser.
 - A dead end is a redirect that ends at no page, even for a retired one, or no answer for a live page.
   A retired page's address that's simply not found is no fault.

@@ -1,13 +1,17 @@
 // Applies a history's operations to the Python module's tree, with the new upkeep following along.
+import ./address { lies_in }
 import ./audit { Findings }
 import ./history { Entry }
 import ./links { AddressInUse, Links }
 import ./old_site { Refused, Site }
+import ./outcome { takes }
 import ./tree { Tree }
 
 pub type Replay { pub readonly site: Site, pub readonly links: Links }
 
 pub data RefusedLine { line_number: Int, reason: Text }
+
+data WrongTree {}
 
 pub fn Replay.new() -> Replay { Replay { site: Site.open(), links: Links.new() } }
 
@@ -20,12 +24,50 @@ pub fn Replay.of(entries: [Entry]) -> Replay {
 // A refusal ends the replay. The Python module has no undo, so its tree may be a step ahead by
 // then.
 pub fn Replay.apply(edit self, entry: Entry) {
+  // Each link goes where the operation takes its page, unless its address is reused on purpose. A
+  // link to a retired page reaches only a page that's put at that very address.
+  claim if succeeds {
+    every link, _ in old @links.owners {
+      if (old @links).destination(link) is some(was) {
+        takes(entry.operation, was, @links.destination(link))
+          or (entry.may_reuse and @links.answer(link) == :page)
+      } else {
+        @links.answer(link) is not :redirect(_)
+      }
+    }
+  }
+
+  // A printed link stops working only if someone retires its page, or a page above that.
+  claim if succeeds {
+    every link, _ in old @links.owners {
+      if (old @links).destination(link) is some(was) and @links.destination(link) is none {
+        entry.operation is :retire(folder) and lies_in(was, folder)
+      }
+    }
+  }
+
+  // No address is ever forgotten.
+  claim if succeeds {
+    every link, _ in old @links.owners { @links.owners.has(link) }
+  }
+
+  // Each address that the operation puts a page at is live, and so is remembered.
+  claim if succeeds and entry.operation is :publish(address, _) { @links.tree.ids.has(address) }
+  claim if succeeds {
+    every was, id in old @links.tree.ids {
+      takes(entry.operation, was, @links.tree.addresses.get(id))
+    }
+  }
+
   {
     @site.apply(entry.operation)
-    @links.update(Tree.of(@site.pages()), entry.may_reuse)
+    tree = Tree.of(@site.pages())
+    if not outcome.is_right(@links, entry.operation, tree) { fail WrongTree {} }
+    @links.update(tree, entry.may_reuse)
   } catch failure {
     reason = match failure {
       Refused(refused) => refused.reason
+      WrongTree(_) => "the Python module's pages aren't the ones that this operation should leave"
       AddressInUse(in_use) => "{in_use.address} still leads to the page at {in_use.leads_to}. "
         + "To take it over, end the line with reuse"
     }

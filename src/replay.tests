@@ -3,6 +3,7 @@ import ./address { Address }
 import ./helpers { dated }
 import ./history
 import ./model { Model, Seed, Step, long_run, opening }
+import ./old_site { OldSite, Page, PageId }
 import ./shortest_table { fewest_rules }
 
 fn expect_agreement(replay: Replay, model: Model) {
@@ -59,4 +60,15 @@ test "what's done to /bio leaves /biology alone" {
   expect replay.links.answer("/biology") == :page and replay.links.answer("/biology/y") == :page
   expect replay.links.rules.target("/biology/z") is none
   expect replay.audit().is_empty()
+}
+
+test "a page that the Python module loses or renumbers in a move doesn't pass as retired" {
+  entries = history.parse(dated(["publish /a", "move /a /b"]))
+  var replay = Replay.of(entries[..1])
+  renumbered = Page { address: "/b", id: PageId(2), absorbed: [] }
+  Site.pages.answer_next(each([], [renumbered]))
+  expect replay.apply(entries[1]) fails RefusedLine {
+    line_number: 2,
+    reason: "the Python module's pages aren't the ones that this operation should leave",
+  }
 }
