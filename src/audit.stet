@@ -1,7 +1,7 @@
 // Compares where each address leads under the old redirects and under the new.
 import ./address { Address }
 import ./links { Links }
-import ./old_site { PageId, Visit }
+import ./old_site { Ending, PageId, Visit }
 
 // Only the old redirects can loop or lead nowhere: see the claims on Links.answer.
 pub table Fault | label: Str | heading: Str {
@@ -25,8 +25,17 @@ spec fn is_sound(address: Address, visit: Visit, new_destination: Address?) -> B
   }
 }
 
+spec fn names_ending(fault: Fault, ending: Ending) -> Bool {
+  match fault {
+    :looping => ending is :circle | :too_many_hops
+    :dead_end => ending is :not_found
+    :differs => ending is :page
+  }
+}
+
 pub fn fault_of(address: Address, visit: Visit, new_destination: Address?) -> Fault? {
   claim (result is none) == is_sound(address, visit, new_destination)
+  claim if result is some(fault) { names_ending(fault, visit.ending) }
 
   match visit.ending {
     :circle | :too_many_hops => :looping
@@ -35,19 +44,47 @@ pub fn fault_of(address: Address, visit: Visit, new_destination: Address?) -> Fa
   }
 }
 
+pub spec fn misses_nothing(
+  found: Findings,
+  addresses: [Address],
+  visits: [Visit],
+  links: Links,
+) -> Bool {
+  visits.size == addresses.size and every at, address in addresses {
+    found.has(address) or is_sound(address, visits[at], links.destination(address))
+  }
+}
+
+pub spec fn invents_nothing(
+  found: Findings,
+  addresses: [Address],
+  visits: [Visit],
+  links: Links,
+) -> Bool {
+  every address, finding in found {
+    is_accurate(address, finding, links)
+      and any at, tried in addresses { tried == address and visits.get(at) == finding.visit }
+  }
+}
+
+// The finding has a cause, and names its kind and the page that each side ends at.
+spec fn is_accurate(address: Address, finding: Finding, links: Links) -> Bool {
+  Finding { visit, verdict } = finding
+  destination = links.destination(address)
+  old_page = links.tree.ids.get(visit.hops.last() else address)
+  not is_sound(address, visit, destination)
+    and names_ending(verdict.fault, visit.ending)
+    and verdict.old_page == (if visit.ending is :page { old_page } else { none })
+    and verdict.new_page
+      == (if destination is some(page) { links.tree.ids.get(page) } else { none })
+}
+
 // `visits` holds what the old module did with each of `addresses`.
 pub fn compare(addresses: [Address], visits: [Visit], links: Links) -> Findings {
   require visits.size == addresses.size
 
-  // Nothing goes unreported.
-  claim every at, address in addresses {
-    result.has(address) or is_sound(address, visits[at], links.destination(address))
-  }
-
-  // Nothing is reported without cause.
-  claim every address, finding in result {
-    not is_sound(address, finding.visit, links.destination(address))
-  }
+  claim misses_nothing(result, addresses, visits, links)
+  claim invents_nothing(result, addresses, visits, links)
 
   var findings = Map<Address, Finding>()
   for at, address in addresses {

@@ -78,6 +78,12 @@ pub fn Replay.apply(edit self, entry: Entry) {
 
 // Tries every address ever published against both sets of redirects.
 pub fn Replay.audit(self) -> Findings {
+  claim any Site.visit_all(_, tried) returned visits {
+    (every address, _ in @links.owners { tried.has(address) })
+      and audit.misses_nothing(result, tried, visits, @links)
+      and audit.invents_nothing(result, tried, visits, @links)
+  }
+
   addresses = @links.owners.keys()
   audit.compare(addresses, @site.visit_all(addresses), @links)
 }
