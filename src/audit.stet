@@ -101,13 +101,24 @@ pub fn compare(addresses: [Address], visits: [Visit], links: Links) -> Findings 
 
 fn page_at(links: Links, address: Address?) -> PageId? { links.tree.ids.get(try address) }
 
-// Returns the addresses whose finding is new, or isn't what it was.
+// The address has a finding that's new, or isn't what it was.
+pub spec fn has_arisen(address: Address, before: Findings, after: Findings) -> Bool {
+  after.has(address)
+    and not (before.has(address) and before[address].verdict == after[address].verdict)
+}
+
 pub fn arisen(before: Findings, after: Findings) -> List<Address> {
+  claim every address: Address { result.has(address) == has_arisen(address, before, after) }
+
   after.filter_map((address, finding) => {
     if before.get(address)?.verdict == finding.verdict { none } else { address }
   })
 }
 
 pub fn cleared(before: Findings, after: Findings) -> List<Address> {
+  claim every address: Address {
+    result.has(address) == (before.has(address) and not after.has(address))
+  }
+
   before.filter_map((address, _) => if after.has(address) { none } else { address })
 }

@@ -12,6 +12,7 @@ pub type Report {
   standing: Findings = Map(),  // What the latest audit found.
   ever_found: Set<(Address, Fault)> = Set(),
 }
+  claim every address, finding in @standing { @ever_found.has((address, finding.verdict.fault)) }
 
 pub fn Report.new() -> Report { Report {} }
 
@@ -19,20 +20,79 @@ pub fn Report.is_clean(self) -> Bool { @ever_found.is_empty() }
 
 // Audits the replay, which has just applied `entry`, and returns the text for what that changed.
 pub fn Report.add(edit self, entry: Entry, replay: Replay) -> Text {
-  findings = replay.audit()
-  var text = ""
-  for address in audit.arisen(@standing, findings) {
-    finding = findings[address]
-    @ever_found.add((address, finding.verdict.fault))
-    text.add("  {finding.verdict.fault.label}: {address}\n")
-    text.add("    old: {old_route(replay.site, address, finding.visit)}\n")
-    text.add("    new: {new_route(replay, address)}\n")
+  claim Replay.audit.calls.size == 1
+  claim last Replay.audit returned found and identical(@standing, found)
+  claim has_recorded(old self, self)
+
+  // The text is what changed since the previous audit, under the operation's line.
+  claim any change_lines(earlier, later, _) returned lines {
+    identical(earlier, old @standing)
+      and identical(later, @standing)
+      and result == section(entry, lines)
   }
 
-  for address in audit.cleared(@standing, findings) { text.add("  cleared: {address}\n") }
+  findings = replay.audit()
+  text = section(entry, change_lines(@standing, findings, replay))
+  @record(findings)
+  text
+}
+
+// The summary and the exit code come from a record of just what the audits have found.
+spec fn has_recorded(before: Report, after: Report) -> Bool {
+  after.operations == before.operations + 1
+    and after.is_clean() == (before.is_clean() and after.standing.is_empty())
+    and every found: (Address, Fault) {
+      after.ever_found.has(found)
+        == (before.ever_found.has(found) or after.standing.get(found.0)?.verdict.fault == found.1)
+    }
+}
+
+fn Report.record(edit self, take findings: Findings) {
+  claim identical(@standing, old findings)
+  claim has_recorded(old self, self)
+
+  for address in audit.arisen(@standing, findings) {
+    @ever_found.add((address, findings[address].verdict.fault))
+  }
+
   @operations += 1
   @standing = findings
-  if text.is_empty() { "" } else { "line {entry.line_number}: {entry.summary()}\n{text}\n" }
+}
+
+spec fn tells(lines: [Text], address: Address, fault: Fault) -> Bool {
+  lines.has("  {fault.label}: {address}\n")
+}
+
+fn change_lines(earlier: Findings, later: Findings, replay: Replay) -> List<Text> {
+  // Each finding is told when it arises or changes, and when it clears.
+  claim every address, finding in later {
+    if audit.has_arisen(address, earlier, later) { tells(result, address, finding.verdict.fault) }
+  }
+
+  claim every address, _ in earlier { later.has(address) or result.has("  cleared: {address}\n") }
+
+  // There's nothing else, but for the two routes of each that arose.
+  claim result.size == 3 * audit.arisen(earlier, later).size + audit.cleared(earlier, later).size
+
+  arisen = audit.arisen(earlier, later)
+  var lines = List<Text>()
+  for at, address in arisen {
+    invariant every told in arisen[..at] { tells(lines, told, later[told].verdict.fault) }
+
+    finding = later[address]
+    lines.push("  {finding.verdict.fault.label}: {address}\n")
+    lines.push("    old: {old_route(replay.site, address, finding.visit)}\n")
+    lines.push("    new: {new_route(replay, address)}\n")
+  }
+
+  lines + audit.cleared(earlier, later).map(address => "  cleared: {address}\n")
+}
+
+fn section(entry: Entry, lines: [Text]) -> Text {
+  claim if lines.is_empty() { result == "" } else { result.bytes.ends_with(lines.join("") + "\n") }
+
+  if lines.is_empty() { return "" }
+  "line {entry.line_number}: {entry.summary()}\n{lines.join("")}\n"
 }
 
 pub fn Report.summary(self, replay: Replay) -> Text {
