@@ -31,6 +31,41 @@ fn read_history(file: cli.FileOrDash) -> List<Entry> {
 
 // Exits with 1 if anything was found, even if a later operation cleared it.
 fn check(entries: [Entry]) -> u8 {
+  // Each operation is applied in its turn, and is reported on before the next.
+  claim before Replay.apply(_, entry) {
+    entries.get(Replay.apply.calls.size) == entry
+      and Report.add.calls.size == Replay.apply.calls.size
+  }
+
+  claim before Report.add(_, entry, _) {
+    entries.get(Report.add.calls.size) == entry
+      and Replay.apply.calls.size == Report.add.calls.size + 1
+  }
+
+  claim if succeeds {
+    Report.add.calls.size == entries.size and Replay.apply never failed
+  }
+
+  // It prints each of those reports and then the summary, and nothing else.
+  claim never uses Stdout except [io.write_stdout]
+  claim before io.write_stdout(bytes) {
+    if io.write_stdout.calls.size < entries.size {
+      Report.add.calls.size == io.write_stdout.calls.size + 1
+        and last Report.add returned text
+        and bytes == text.bytes
+    } else {
+      last Report.summary returned text and bytes == text.bytes
+    }
+  }
+
+  claim if succeeds {
+    io.write_stdout.calls.size == entries.size + 1 and io.write_stdout never failed
+  }
+
+  claim if succeeds {
+    result == if every Replay.audit returned found { found.is_empty() } { 0 } else { 1 }
+  }
+
   var replay = Replay.new(), report = Report.new()
   for entry in entries {
     replay.apply(entry)

@@ -1,6 +1,8 @@
 // These tests run the real main, with the real Python module, on a simulated machine.
 import server/scenarios { CommandResult, run_command, start_command }
 import ./helpers { dated }
+import ./model { Model, Seed, Step, long_run, opening }
+import ./model_report { ModelReport, new_route, old_route, with_findings_sorted }
 
 const renames = dated(["publish /a", "move /a /b", "move /b /c"])
 
@@ -171,5 +173,56 @@ test "a reader that goes away ends the command with 141" with scenarios {
     process = start_command("check history")
     process.close_output()
     expect process.wait_for_exit(1m) == 141
+  })
+}
+
+// Unless `marks_reuse` is set, the history ends with the first operation that needs the mark.
+fn expect_model_output(steps: [Step], marks_reuse: Bool) {
+  var model = Model {}, expected = ModelReport {}, lines = List<Text>()
+  for step in steps {
+    var line = model.apply(step) else continue
+    if model.settle() {
+      if not marks_reuse { return expect_check(lines + [line], 2, expected.text) }
+      line.add(" reuse")
+    }
+
+    lines.push(line)
+    expected.add(line, model)
+  }
+
+  exit_code: u8 = if expected.text.is_empty() { 0 } else { 1 }
+  expect_check(lines, exit_code, expected.text + expected.summary(model))
+
+  paths = model.leads_to.keys()
+  routes = paths.map(path => "old: {old_route(model, path)}\nnew: {new_route(model, path)}\n")
+  expect run_command("trace - {paths.join(" ")}", input: dated(lines))
+    == CommandResult { stdout: routes.join("") }
+}
+
+fn expect_check(lines: [Text], exit_code: u8, stdout: Str) {
+  result = run_command("check -", input: dated(lines))
+  expect with_findings_sorted(result.stdout) == with_findings_sorted(stdout)
+  expect result.exit_code == exit_code
+}
+
+test "check and trace print what the model does" (steps: List<Step>) with scenarios {
+  with_tool(() => expect_model_output(opening + steps, marks_reuse: true))
+}
+
+test "they do on a long history too, and a refusal leaves what was printed" (seed: Seed)
+    with scenarios {
+  with_tool(() => {
+    for marks_reuse in [true, false] { expect_model_output(long_run(seed), marks_reuse) }
+  })
+}
+
+test "a chain is reported once it's longer than a browser will follow" with scenarios {
+  moves = List.filled_by(21, n => "move /n{n} /n{n + 1}")
+  with_tool(() => {
+    expect run_command("check -", input: dated(["publish /n0"] + moves[..20])).exit_code == 0
+    result = run_command("check -", input: dated(["publish /n0"] + moves))
+    expect result.exit_code == 1
+    expect result.stdout.starts_with("line 22: 2020-01-01 move /n20 /n21\n  loop: /n0\n")
+    expect result.stdout.contains("/n20 (too many redirects)\n    new: /n0 -> /n21 \"/n0\"\n\n")
   })
 }

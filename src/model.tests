@@ -18,6 +18,8 @@ pub type Step =
 // The model has no page numbers and no rules. It rewrites every address's destination by hand.
 pub data Model {
   live: List<Text> = [],
+  titles: Map<Text, Text> = Map(),  // Each live page's, and no two pages are given the same one.
+  published: Int = 0,
   leads_to: Map<Text, Text?> = Map(),
   old_redirects: Map<Text, Text> = Map(),
 }
@@ -39,7 +41,14 @@ fn Model.relocate(edit self, from: Str, to: Str?) {
   }
 
   @live = Set.of(@leads_to.values().filter_map(destination => destination)).keys()
-  if to is some(folder) { @old_redirects[from] = folder }
+  leaving = @titles.filter((path, _) => is_within(path, from))
+  @titles.retain((path, _) => not is_within(path, from))
+  folder = to else return
+  for path, title in leaving {
+    _ = @titles.get_or_insert(folder + path.trim_prefix(from), title)
+  }
+
+  @old_redirects[from] = folder
 }
 
 // Returns the step as a line of a history, or none if the tree can't take it.
@@ -50,7 +59,9 @@ pub fn Model.apply(edit self, step: Step) -> Text? {
       path = @place(below, name)
       if @live.has(path) { return none }
       @live.push(path)
-      "publish {path}"
+      @published += 1
+      @titles[path] = "Page {@published}"
+      "publish {path} \"{@titles[path]}\""
     }
     :move(pick, below, name) => {
       from = @page(pick)
@@ -85,6 +96,12 @@ pub fn Model.old_addresses(self) -> List<(Text, Text?)> {
   @leads_to.filter_map((path, now) => if now == path { none } else { (path, now) })
 }
 
+pub fn Model.old_redirect(self, path: Str) -> Text? {
+  matching = @old_redirects.keys().filter(from => is_within(path, from))
+  from = try matching.max_by(folder => folder.size)
+  @old_redirects[from] + path.trim_prefix(from)
+}
+
 pub fn Model.fault(self, start: Text) -> Fault? {
   var path = copy start
   for hops in 0..=20 {
@@ -92,12 +109,9 @@ pub fn Model.fault(self, start: Text) -> Fault? {
       return if @leads_to[start] == path { none } else { :differs }
     }
 
-    matching = @old_redirects.keys().filter(from => is_within(path, from))
-    from = matching.max_by(folder => folder.size) else {
+    path = @old_redirect(path) else {
       return if hops == 0 and @leads_to[start] is none { none } else { :dead_end }
     }
-
-    path = @old_redirects[from] + path.trim_prefix(from)
   }
 
   :looping
