@@ -47,6 +47,19 @@ test "in a merge, the page that was there absorbs its namesake" {
   expect not accepts("merge /bio /biology", ["/biology 4 1", wrong])
 }
 
+test "in a merge, a page keeps its number if it has no namesake" {
+  rest: List<Text> = ["/biology 4", "/biology/x 5 1"]
+  expect accepts("merge /bio /biology/x", rest + ["/biology/x/x 2 3"])
+  expect not accepts("merge /bio /biology/x", rest + ["/biology/x/x 3 2"])
+}
+
+test "a page that the merge also moves isn't a namesake" {
+  var links = Links.new()
+  links.update(tree_of(["/a 1", "/a/b 2", "/a/b/b 3 4"]), may_reuse: false)
+  expect is_right(links, :merge("/a/b", "/a"), tree_of(["/a 1 2", "/a/b 3 4"]))
+  expect not is_right(links, :merge("/a/b", "/a"), tree_of(["/a 1 2", "/a/b 4 3"]))
+}
+
 test "a retirement takes down the pages within its folder, and no others" {
   expect accepts("retire /bio", biology)
   expect not accepts("retire /bio", [])
