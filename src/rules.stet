@@ -60,7 +60,6 @@ fn target_by_folder(folders: Targets, address: Address) -> Address? {
 
   var folder = address
   while not folders.has(folder) {
-    invariant lies_in(address, folder)
     invariant every other, _ in folders { lies_in(address, other) == lies_in(folder, other) }
 
     folder = try folder.parent()
