@@ -34,3 +34,4 @@
 - A finding is printed when it arises, when its kind or either side's page changes, and when it clears.
   `check` exits with 1 even if all of them cleared.
 - If a whole-folder rule would save no lines, exact rules are used.
+- No rule names the home page, so pages that move up to the top can't share one such as `/a/* -> /*`.

@@ -55,21 +55,41 @@ a minute for 3,900 and 12,000.
 
 ## What's proved
 
-These hold for whatever pages the Python module lists after an operation, in calls that return.
+These hold for whatever the Python module answers, in calls that return. They start from a history's
+operations, after it has been read.
 
 - A live page always wins over a redirect from the same address.
-- The new rules send each old address straight to where its page is now, which is a live page. They
-  don't redirect a retired page's addresses.
-- An address stays with its page until another page is put there. While the first page is live, that's
-  refused unless it's marked as deliberate, and the new upkeep refuses nothing else.
-- Of the addresses that it's given, the comparison leaves out only those where both sides reach the
-  same page, or both say at once that there's none. It finds fault with no such address.
+- The new rules send each old address straight to where its page is now, which is a live page. An exact
+  rule comes first, and then the deepest folder's. That matches whole names, so `/bio/*` leaves
+  /biology alone.
+- An address goes wherever each operation takes its page, until another page is put there. While the
+  first page is live, that's refused unless it's marked as deliberate.
+- A link stops working only if the history retires its page, or a page above that. From then on it
+  isn't redirected, until a page has been put at that very address.
+- After each operation, `check` asks the Python module about every address ever published. It has a
+  finding for just those where the two sides don't reach the same page, and don't both say at once
+  that there's none. Each finding is of the kind that Python's answer shows.
+- `check` prints a line for each finding when it arises, changes or clears, before it goes on to the
+  next operation. It prints nothing for an operation that changes no finding.
+- If `check` reaches the end of a history, its result is 0 if nothing was ever found, and 1 otherwise.
+  The record that it keeps for the summary holds just what was found.
+
+**Checked after every operation:** the pages that the Python module lists have to be just those that
+the operation should leave, with their numbers, or the replay stops at that line. The proofs of where
+an address goes and when a link stops working rest on that check. An invalid address, or a page that's
+listed twice, ends the program with a panic.
 
 **Checked on every request:** a whole-folder rule also matches addresses that were never published, and
 redirects one only if its target is live. A server that uses the printed rules has to check that too.
-The Python module's answers are checked for invalid addresses, and for pages that are listed twice.
 
-**Only tested:** the Python module, reading a history, that every address is passed to the comparison
-after each operation, which kind of fault a finding is, how a folder rule matches an address, that the
-table is as short as it can be, and all that's printed. Generated histories are compared with a plain
-model, and test/large.py reads the printed rules back and tries them on a large site.
+**Only tested:**
+
+- The Python module, and following its redirects as a browser would.
+- Reading a history, and that a valid one is never refused.
+- That `check`'s steps all work on the same replay, and that its result becomes the exit code.
+- The headings and routes in a report, counting the summary, and all that `rules` and `trace` print.
+- That the table is as short as it can be.
+
+Generated histories are compared with a plain model, including what `check` and `trace` print and their
+exit codes. Their tables are compared with a search for the shortest. test/large.py reads the printed
+rules back, and tries them on a large site.
