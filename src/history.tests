@@ -24,6 +24,15 @@ test "a file saved on Windows reads the same" {
   expect parse("\u{feff}" + sample.replace("\n", "\r\n")) == parse(sample)
 }
 
+test "lines that end with CR alone don't pass as one long comment" {
+  expect parse(sample.replace("\n", "\r")) fails InvalidLine { line_number: 1, .. }
+}
+
+test "two files joined without a line break don't pass as one long title" {
+  joined = `2020-01-01 publish /a "A"` + `2021-01-01 publish /b "B"`
+  expect parse(joined) fails InvalidLine { line_number: 1, .. }
+}
+
 test "reuse counts after a title, and not inside one" {
   expect parse(`2020-01-01 publish /a "A" reuse`)[0].may_reuse
   expect not parse(`2020-01-01 publish /a "Waste and reuse"`)[0].may_reuse
