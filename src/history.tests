@@ -68,3 +68,56 @@ test "a damaged history is read or refused, and never panics" (position: u16, ne
     return
   }
 }
+
+// What an editor, a paste or joining two files may leave between two lines.
+table Break    | characters: Str {
+  lf           | "\n"
+  cr_lf        | "\r\n"
+  cr           | "\r"
+  vertical_tab | "\u{b}"
+  form_feed    | "\u{c}"
+  next_line    | "\u{85}"
+  line         | "\u{2028}"
+  paragraph    | "\u{2029}"
+  space        | " "
+  file_mark    | "\u{feff}"
+  nothing      | ""
+}
+
+table Wording  | words: Str {
+  plain_title  | `publish /a "A"`
+  empty_title  | `publish /a ""`
+  quoted_title | `publish /a "The "Green" Department"`
+  dated_title  | `publish /a "The 2020-01-01 move to campus"`
+  path_title   | `publish /a "How to publish /docs"`
+  move         | "move /a /b"
+  merge        | "merge /a /b"
+  retire       | "retire /a"
+  comment      | `# The "Green"`
+}
+
+data Line { wording: Wording, may_reuse: Bool, ending: Break }
+type Lines = List<Line> where it.size <= 4
+
+test "however its lines are broken, a history is read whole or is refused" (lines: Lines) {
+  var text = "", dates = List<Text>()
+  for at, line in lines {
+    if line.wording != :comment {
+      dates.push("{2020 + at}-01-01")
+      text.add("{2020 + at}-01-01 ")
+    }
+
+    text.add(line.wording.words + if line.may_reuse { " reuse" } else { "" })
+
+    // With no break at all after a comment, the next operation is just commented out.
+    is_unbroken = line.ending is :space | :file_mark | :nothing
+    text.add(if line.wording == :comment and is_unbroken { "\n" } else { line.ending.characters })
+  }
+
+  entries = parse(text) catch _ {
+    expect lines.any(line => line.ending is not :lf | :cr_lf)
+    return
+  }
+
+  expect entries.map(entry => "{entry.date}") == dates
+}
