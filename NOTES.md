@@ -17,6 +17,9 @@
    loop, dead end or differing destination goes unreported.
 
 ## Other rules
+- A history's lines end with LF or CR LF. Any other kind of line break between two lines is refused.
+- A comment takes a whole line. A title runs from its line's first quote to the last, so it may hold
+  quotes, but it's refused if it holds a dated operation, as when a line break has been lost.
 - An address has at least one name, so the home page can't be changed or merged into. A slash at the
   end is dropped, and otherwise addresses are compared as they are spelled, including case and `%20`.
 - An address can't have an empty name, `.`, `..`, a space, a control character, `"`, `#`, `*` or `?`.

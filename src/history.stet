@@ -24,6 +24,8 @@ pub data InvalidLine { line_number: Int, problem: Problem }
 
 pub table Problem | message: Str {
   not_utf8        | "the line isn't UTF-8"
+  bad_line_break  | "expected lines that end with LF or CR LF"
+  joined_lines    | "the title holds another operation, which needs a line of its own"
   bad_date        | "expected a date such as 2015-09-01"
   out_of_order    | "the date is earlier than the previous operation's"
   bad_operation   | `expected publish ADDRESS "TITLE", move FROM TO, merge FROM INTO or retire ADDRESS`
@@ -36,6 +38,7 @@ pub fn parse(history: [u8]) -> List<Entry> {
     line_number += 1
     text = bytes.utf8() else fail InvalidLine { line_number, problem: :not_utf8 }
     line = text.trim_prefix("\u{feff}").trim()
+    if line.chars.any(is_line_break) { fail InvalidLine { line_number, problem: :bad_line_break } }
     if line.is_empty() or line.starts_with("#") { continue }
 
     entry = parse_entry(line, line_number) catch problem {
@@ -50,6 +53,11 @@ pub fn parse(history: [u8]) -> List<Entry> {
   }
 
   entries
+}
+
+// An editor may show a new line after any of these, where a comment or a title would swallow it.
+fn is_line_break(char: Char) -> Bool {
+  char is '\r' | '\u{b}' | '\u{c}' | '\u{85}' | '\u{2028}' | '\u{2029}'
 }
 
 fn parse_entry(line: Str, line_number: Int) -> Entry {
@@ -72,7 +80,19 @@ fn parse_entry(line: Str, line_number: Int) -> Entry {
 fn split_title(line: Str) -> (Str, Str?) {
   (head, some(rest)) = line.cut('"') else return (line, none)
   title = rest.strip_suffix("\"") else fail Problem.bad_operation
+  if holds_operation(title) { fail Problem.joined_lines }
   (head, title)
+}
+
+// If the break after a publish is lost, as when files are joined, its title runs on into the next
+// line. That line's date may then be stuck to the word before it.
+fn holds_operation(title: Str) -> Bool {
+  words = title.words().list()
+  any at in 2..words.size {
+    time.Date.read(words[at - 2].last_bytes("YYYY-MM-DD".size)) is not none
+      and words[at - 1] is "publish" | "move" | "merge" | "retire"
+      and words[at].starts_with("/")
+  }
 }
 
 fn parse_address(word: Str) -> Address { Address.read(word) else fail Problem.bad_address }

@@ -25,12 +25,15 @@ test "a file saved on Windows reads the same" {
 }
 
 test "lines that end with CR alone don't pass as one long comment" {
-  expect parse(sample.replace("\n", "\r")) fails InvalidLine { line_number: 1, .. }
+  expect parse(sample.replace("\n", "\r")) fails InvalidLine {
+    line_number: 1,
+    problem: :bad_line_break,
+  }
 }
 
 test "two files joined without a line break don't pass as one long title" {
   joined = `2020-01-01 publish /a "A"` + `2021-01-01 publish /b "B"`
-  expect parse(joined) fails InvalidLine { line_number: 1, .. }
+  expect parse(joined) fails InvalidLine { line_number: 1, problem: :joined_lines }
 }
 
 test "reuse counts after a title, and not inside one" {
