@@ -58,6 +58,14 @@ test "a mistake is reported with its line" {
   expect parse("2020-01-01 retire /z\n{line}") fails InvalidLine { line_number: 2, problem }
 }
 
+test "a pasted space doesn't become part of an address" {
+  ending = each("\u{a0}", "\u{a0}reuse", "\u{3000}", "\u{200b}", "\u{feff}")
+  expect parse("2020-01-01 move /a /b{ending}") fails InvalidLine {
+    line_number: 1,
+    problem: :bad_address,
+  }
+}
+
 test "bytes that aren't text are refused" {
   expect parse([0xff]) fails InvalidLine { line_number: 1, problem: :not_utf8 }
 }
