@@ -1,3 +1,5 @@
+import unicode
+
 test "a slash at the end is dropped" {
   expect Address.read(each("/science/physics", "/science/physics/")) == "/science/physics"
 }
@@ -10,6 +12,17 @@ test "names may be in any language, and may have dots" {
 test "text that isn't one page's address is refused" {
   expect Address.read(each("", "/", "physics", "//a", "/a//b", "/a//", "/a/./b", "/a/..")) is none
   expect Address.read(each("/a b", "/a?b", "/a#b", "/a/*", "/a\"", "/a\tb", "/a\u{1b}")) is none
+}
+
+test "no kind of space or control character is allowed, and every letter, mark and digit is" {
+  for code in 0..=0x10ffff {
+    char = Char.of(u32(code)) else continue
+    match unicode.category(char).label {
+      "Zs" | "Zl" | "Zp" | "Cc" => expect Address.read("/a{char}b") is none
+      label if label[0] is 'L' | 'M' | 'N' => expect Address.read("/a{char}b") is not none
+      else => {}
+    }
+  }
 }
 
 test "an address has a parent and a name" {
