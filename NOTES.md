@@ -22,7 +22,8 @@
   quotes, but it's refused if it holds a dated operation, as when a line break has been lost.
 - An address has at least one name, so the home page can't be changed or merged into. A slash at the
   end is dropped, and otherwise addresses are compared as they are spelled, including case and `%20`.
-- An address can't have an empty name, `.`, `..`, a space, a control character, `"`, `#`, `*` or `?`.
+- An address can't have an empty name, `.`, `..`, a control character, `"`, `#`, `*`, `?` or a space of
+  any kind, including a no-break or a zero-width one.
 - A page is published or moved only to a free address, directly below a live page or the home page.
 - In a merge, pages with the same name are merged too, at every level. The page that was already there
   keeps its title.

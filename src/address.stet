@@ -3,14 +3,17 @@
 pub type Address = distinct Text where is_address(it)
 
 // `*` is kept for printing a whole-folder rule, and `"` for a title in a history.
-const reserved = ascii_set(` "#*?`)
+const reserved = ascii_set(`"#*?`)
 
 fn is_address(text: Str) -> Bool {
   names = text.strip_prefix("/") else return false
   names.split('/').all(name => name != "" and name != "." and name != "..")
     and names.find_in(reserved) is none
-    and names.chars.all(char => not char.is_unsafe_to_print())
+    and names.chars.all(char => not char.is_unsafe_to_print() and not is_any_space(char))
 }
+
+// Unicode doesn't count its two zero-width spaces as white space.
+fn is_any_space(char: Char) -> Bool { char.is_space() or char is '\u{200b}' | '\u{feff}' }
 
 // Reads an address as people write it, with or without a slash at the end.
 pub fn Address.read(text: Str) -> Address? { Address.of(text.trim_suffix("/")) }
