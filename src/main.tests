@@ -46,6 +46,24 @@ test "taking an old address needs the word reuse" with scenarios {
   })
 }
 
+test "a refusal names every address that reuse would take" with scenarios {
+  input = dated([
+    "publish /cs",
+    "publish /cs/apply",
+    "move /cs /informatics",
+    "publish /culture",
+    "publish /culture/apply",
+    "move /culture /cs",
+  ])
+  with_tool(() => {
+    expect run_command("rules -", input: input) == refusal(
+      "line 6: /cs still leads to the page at /informatics. "
+        + "/cs/apply still leads to the page at /informatics/apply. "
+        + "To take them all over, end the line with reuse"
+    )
+  })
+}
+
 test "check exits with 0 if the two always agree" with scenarios {
   stdout = """
     3 operations, 3 addresses ever published, 1 live page.
