@@ -199,7 +199,7 @@ fn expect_model_output(steps: [Step], marks_reuse: Bool) {
   var model = Model {}, expected = ModelReport {}, lines = List<Text>()
   for step in steps {
     var line = model.apply(step) else continue
-    if model.settle() {
+    if not model.settle().is_empty() {
       if not marks_reuse { return expect_check(lines + [line], 2, expected.text) }
       line.add(" reuse")
     }

@@ -85,11 +85,15 @@ pub fn Model.apply(edit self, step: Step) -> Text? {
   }
 }
 
-// Gives each live page its own address, and returns whether that took one from another live page.
-pub fn Model.settle(edit self) -> Bool {
-  reuses = @live.any(path => @leads_to.has(path) and @leads_to[path] is some(now) and now != path)
+// Gives each live page its own address. Returns those that this took from other live pages, each
+// with where it led.
+pub fn Model.settle(edit self) -> List<(Text, Text)> {
+  taken = @leads_to.filter_map((path, destination) => {
+    if destination is some(now) and now != path and @live.has(path) { (path, now) } else { none }
+  })
+
   for path in @live { @leads_to[path] = path }
-  reuses
+  taken
 }
 
 pub fn Model.old_addresses(self) -> List<(Text, Text?)> {

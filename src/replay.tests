@@ -20,12 +20,26 @@ fn expect_agreement(replay: Replay, model: Model) {
   }
 }
 
+// Nobody is told to add `reuse` without being shown all that it would take.
+fn expect_refusal(lines: [Text], taken: [(Text, Text)]) {
+  _ = Replay.of(history.parse(dated(lines))) catch RefusedLine(refused) {
+    sentences = refused.reason.split_text(". ").map(sentence => Text(sentence))
+    expect sentences[..sentences.size - 1].sorted()
+      == taken.map(((path, now)) => "{path} still leads to the page at {now}").sorted()
+    expect refused.line_number == lines.size
+    return
+  }
+
+  panic("an address was taken without reuse")
+}
+
 fn expect_agreement_throughout(steps: [Step]) {
   var model = Model {}, replay = Replay.new(), lines = List<Text>()
   for step in steps {
     var line = model.apply(step) else continue
-    if model.settle() {
-      expect Replay.of(history.parse(dated(lines + [line]))) fails RefusedLine { .. }
+    taken = model.settle()
+    if not taken.is_empty() {
+      expect_refusal(lines + [line], taken)
       line.add(" reuse")
     }
 
