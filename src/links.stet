@@ -19,8 +19,8 @@ pub type Links {
 
 pub type Answer = page | redirect(Address) | no_page
 
-// A page was put at an address that still leads to another, which is now at `leads_to`.
-pub data AddressInUse { address: Address, leads_to: Address }
+// Pages were put at addresses that still lead to others. Each maps to where its own page is now.
+pub data AddressesInUse { leads_to: Map<Address, Address> }
 
 pub fn Links.new() -> Links { Links { tree: Tree.empty(), owners: Map(), rules: Rules {} } }
 
@@ -64,6 +64,9 @@ pub fn Links.update(edit self, take tree: Tree, may_reuse: Bool) {
   // It's refused just when a page would take another live page's old address by accident.
   claim fails == (not may_reuse and takes_an_address(old @owners, old tree))
 
+  // A refusal names all that a deliberate reuse would take, and nothing else.
+  claim if fails AddressesInUse { leads_to } { lists_taken(leads_to, old @owners, old tree) }
+
   // An address belongs to the page that's live there, and otherwise stays with the page that it
   // had.
   claim if succeeds {
@@ -84,7 +87,8 @@ pub fn Links.update(edit self, take tree: Tree, may_reuse: Bool) {
     }
   }
 
-  if not may_reuse and first_reuse(@owners, tree) is some(reuse) { fail reuse }
+  taken = taken_addresses(@owners, tree)
+  if not may_reuse and not taken.is_empty() { fail AddressesInUse { leads_to: taken } }
   for address, id in tree.ids { @owners[address] = id }
   @rules = Rules.covering(destinations(@owners, tree))
   @tree = tree
@@ -96,16 +100,29 @@ spec fn takes_an_address(owners: Map<Address, PageId>, tree: Tree) -> Bool {
   }
 }
 
-fn first_reuse(owners: Map<Address, PageId>, tree: Tree) -> AddressInUse? {
-  claim (result is not none) == takes_an_address(owners, tree)
+spec fn lists_taken(
+  taken: Map<Address, Address>,
+  owners: Map<Address, PageId>,
+  tree: Tree,
+) -> Bool {
+  (every address, _ in taken { owners.has(address) }) and every address, id in owners {
+    now = tree.addresses.get(id)
+    taken.get(address) == if tree.ids.has(address) and now != address { now } else { none }
+  }
+}
 
+fn taken_addresses(owners: Map<Address, PageId>, tree: Tree) -> Map<Address, Address> {
+  claim lists_taken(result, owners, tree)
+  claim result.is_empty() == not takes_an_address(owners, tree)
+
+  var taken = Map<Address, Address>()
   for address, id in owners {
     if tree.is_live(address) and tree.addresses.get(id) is some(now) and now != address {
-      return AddressInUse { address, leads_to: now }
+      taken[address] = now
     }
   }
 
-  none
+  taken
 }
 
 fn destinations(owners: Map<Address, PageId>, tree: Tree) -> Targets {

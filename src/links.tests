@@ -25,9 +25,8 @@ test "a merged page's addresses follow the survivor" {
 
 test "an old address can't be taken by accident" {
   var links = links_after([["/a 1"], ["/b 1"]])
-  expect links.update(tree_of(["/a 2", "/b 1"]), may_reuse: false) fails AddressInUse {
-    address: "/a",
-    leads_to: "/b",
+  expect links.update(tree_of(["/a 2", "/b 1"]), may_reuse: false) fails AddressesInUse {
+    leads_to: Map.of_pairs([(Address("/a"), Address("/b"))]),
   }
 
   expect links.answer("/a") == :redirect("/b")

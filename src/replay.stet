@@ -2,7 +2,7 @@
 import ./address { lies_in }
 import ./audit { Findings }
 import ./history { Entry }
-import ./links { AddressInUse, Links }
+import ./links { AddressesInUse, Links }
 import ./old_site { Refused, Site }
 import ./outcome { takes }
 import ./tree { Tree }
@@ -68,12 +68,18 @@ pub fn Replay.apply(edit self, entry: Entry) {
     reason = match failure {
       Refused(refused) => refused.reason
       WrongTree(_) => "the Python module's pages aren't the ones that this operation should leave"
-      AddressInUse(in_use) => "{in_use.address} still leads to the page at {in_use.leads_to}. "
-        + "To take it over, end the line with reuse"
+      AddressesInUse(in_use) => reuse_advice(in_use)
     }
 
     fail RefusedLine { line_number: entry.line_number, reason }
   }
+}
+
+// One `reuse` takes all of these addresses, so none is left out, however many there are.
+fn reuse_advice(in_use: AddressesInUse) -> Text {
+  sentences = in_use.leads_to.map((address, now) => "{address} still leads to the page at {now}. ")
+  pronoun = if sentences.size == 1 { "it" } else { "them all" }
+  "{sentences.join("")}To take {pronoun} over, end the line with reuse"
 }
 
 // Tries every address ever published against both sets of redirects.
