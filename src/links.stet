@@ -32,6 +32,9 @@ pub fn Links.answer(self, address: Address) -> Answer {
   // Every redirect reaches a live page in one step.
   claim if result is :redirect(target) { @tree.ids.has(target) }
 
+  // Even an address that was never published is redirected only as the rules say.
+  claim if result is :redirect(target) { @rules.target(address) == target }
+
   // An address leads to wherever its page is now, and nowhere if that page was retired.
   claim if @owners.get(address) is some(id) {
     match result {

@@ -16,6 +16,12 @@ data WrongTree {}
 pub fn Replay.new() -> Replay { Replay { site: Site.open(), links: Links.new() } }
 
 pub fn Replay.of(entries: [Entry]) -> Replay {
+  // Each operation is applied in its turn, and none is skipped.
+  claim before Replay.apply(_, entry) { entries.get(Replay.apply.calls.size) == entry }
+  claim if succeeds {
+    Replay.apply.calls.size == entries.size and Replay.apply never failed
+  }
+
   var replay = Replay.new()
   for entry in entries { replay.apply(entry) }
   replay
