@@ -3,6 +3,15 @@
 ## Open questions about the spec
 - **What makes a reuse deliberate?** Here, the word `reuse` on the operation. Without it, an operation
   that would take an old address from a page that's still live is refused, and the replay stops.
+  One `reuse` covers every address that its operation takes, so someone who writes it in advance never
+  sees the list. The alternative is to name each address, or to have `check` report them.
+- **Can the web server check that a redirect's target is live?** Here it has to, since a whole-folder
+  rule also matches addresses that were never published. If it can't, only exact rules would always
+  reach a live page in one step.
+- **Are `/café` and `/caf%C3%A9` one address?** Here they are two, though a browser sends the same request
+  for both. So one can be published while the other still redirects, with no `reuse` and no finding.
+- **How large is the site?** Every command checks the whole tree after each operation, so 20,000 pages
+  take minutes. `rules` and `trace` could be much quicker if they checked only what changed.
 - **Is a merged page retired?** Here it isn't. It lives on as the page that it was merged into, and
   its addresses follow that page.
 - **Whose tree does the command keep?** Here, the Python module's. It still makes every change to the
@@ -29,7 +38,7 @@
   keeps its title.
 - A page needs no `reuse` to go back to an old address of its own, or to take a retired page's.
 - A reused address follows its new page from then on. It doesn't go back if that page is retired.
-- One `reuse` covers every address that its operation takes, and it's harmless where none is taken.
+- `reuse` is harmless where no address is taken.
 - A refused operation ends the replay. What `check` has printed by then stands, with no summary.
 - An operation is also refused if the Python module then lists other pages than it should have left.
 - A loop is a redirect back to an address already visited, or more than 20 in a row, as in a browser.

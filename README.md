@@ -24,7 +24,8 @@ A history has one operation on each line, in order of date. `-` reads it from st
     2020-06-30 retire /botany
 
 A move, a merge or a retirement includes the pages below. A line has to end with `reuse` if it puts a
-page at an address that still leads to another one.
+page at an address that still leads to another one. Without that word it's refused, with a list of the
+addresses that it would take.
 
 **`check`** tries every address ever published against both sets of redirects, after each operation.
 It reports loops, dead ends and differing destinations as they arise, and exits with 1 if it found any.
@@ -43,15 +44,20 @@ deepest folder. `/botany/*` includes /botany itself, and `gone` stops a wider ru
     /botany/garden -> /garden
     /botany/herbarium gone
 
+A server that uses these rules has to look for a live page first, and redirect only if the target is
+live. Otherwise a rule such as `/a/* -> /a/old/*` hides live pages, and sends a mistyped address on
+for ever.
+
 **`trace`** shows where some addresses lead at the end.
 
     $ out/oldlinks trace examples/university.history /botany/staff
     old: /botany/staff -> /plants/staff -> /biology/staff "Zoology staff"
     new: /botany/staff -> /biology/staff "Zoology staff"
 
-Each exits with 2 if the history can't be read, or has an operation that's refused. The time grows with
-operations times addresses. `check` takes about 5 seconds for 1,000 operations and 3,000 addresses, and
-a minute for 3,900 and 12,000.
+Each exits with 2 if the history can't be read, an operation is refused or the output can't be written.
+The time grows with operations times addresses. `check` takes about 5 seconds for 1,000 operations and
+3,000 addresses, and a minute for 3,900 and 12,000. For a site of 20,000 pages it takes 6 minutes, and
+`rules` takes 2.
 
 ## What's proved
 
@@ -63,7 +69,8 @@ operations, after it has been read.
   rule comes first, and then the deepest folder's. That matches whole names, so `/bio/*` leaves
   /biology alone.
 - An address goes wherever each operation takes its page, until another page is put there. While the
-  first page is live, that's refused unless it's marked as deliberate.
+  first page is live, that's refused unless it's marked as deliberate. The refusal holds every address
+  that would be taken, and no other.
 - A link stops working only if the history retires its page, or a page above that. From then on it
   isn't redirected, until a page has been put at that very address.
 - After each operation, `check` asks the Python module about every address ever published. It has a
@@ -76,16 +83,16 @@ operations, after it has been read.
 
 **Checked after every operation:** the pages that the Python module lists have to be just those that
 the operation should leave, with their numbers, or the replay stops at that line. The proofs of where
-an address goes and when a link stops working rest on that check. An invalid address, or a page that's
-listed twice, ends the program with a panic.
+an address goes and when a link stops working rest on that check. If the module crashes, gives an
+invalid address or lists a page twice, the program ends with a panic and exits with 101.
 
 **Checked on every request:** a whole-folder rule also matches addresses that were never published, and
-redirects one only if its target is live. A server that uses the printed rules has to check that too.
+redirects one only if its target is live. The printed rules don't include that check.
 
 **Only tested:**
 
 - The Python module, and following its redirects as a browser would.
-- Reading a history, and that a valid one is never refused.
+- Reading a history, that a valid one is never refused, and the words of a refusal.
 - That `check`'s steps all work on the same replay, and that its result becomes the exit code.
 - The headings and routes in a report, counting the summary, and all that `rules` and `trace` print.
 - That the table is as short as it can be.
