@@ -64,6 +64,54 @@ test "a refusal names every address that reuse would take" with scenarios {
   })
 }
 
+const studies = dated([`publish /études "Studies"`, "move /études /studies"])
+
+test "an old address needs reuse even if it's written with escapes" with scenarios {
+  with_tool(() => {
+    expect run_command("check -", input: studies + dated(["publish /%C3%A9tudes"])) == refusal(
+      "line 3: /études still leads to the page at /studies. "
+        + "To take it over, end the line with reuse"
+    )
+  })
+}
+
+test "trace follows an address that's copied from a server's log" with scenarios {
+  command = "trace - /%C3%A9tudes /%c3%a9tude%73/ /%e9tudes /%2541 /%c3%a9%20%c2%a0%2f%7e"
+  stdout = """
+    old: /études -> /studies "Studies"
+    new: /études -> /studies "Studies"
+    old: /études -> /studies "Studies"
+    new: /études -> /studies "Studies"
+    old: /%E9tudes (not found)
+    new: /%E9tudes (not found)
+    old: /%2541 (not found)
+    new: /%2541 (not found)
+    old: /é%20%C2%A0%2F~ (not found)
+    new: /é%20%C2%A0%2F~ (not found)
+
+    """
+  with_tool(() => {
+    expect run_command(command, input: studies) == CommandResult { stdout }
+  })
+}
+
+test "rules prints each address in its one spelling" with scenarios {
+  input = dated(["publish /%7elab", "move /~lab /r%26d%2fx"])
+  with_tool(() => {
+    expect run_command("rules -", input: input) == CommandResult { stdout: "/~lab -> /r&d%2Fx\n" }
+  })
+}
+
+test "a broken escape, or one that spells a name of dots, makes a bad address" with scenarios {
+  advice = "expected an address such as /science/physics"
+  text = each("/a/%2e%2E", "/%%34%31")
+  with_tool(() => {
+    expect run_command("rules -", input: dated(["publish /a", "publish {text}"]))
+      == refusal("line 2: {advice}")
+    expect run_command("trace history {text}") == refusal("{text}: {advice}")
+  })
+}
+
 test "check exits with 0 if the two always agree" with scenarios {
   stdout = """
     3 operations, 3 addresses ever published, 1 live page.
