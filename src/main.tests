@@ -1,4 +1,5 @@
 // These tests run the real main, with the real Python module, on a simulated machine.
+import random
 import server/scenarios { CommandResult, run_command, start_command }
 import ./helpers { dated }
 import ./model { Model, Seed, Step, long_run, opening }
@@ -279,6 +280,36 @@ test "they do on a long history too, and a refusal leaves what was printed" (see
     with scenarios {
   with_tool(() => {
     for marks_reuse in [true, false] { expect_model_output(long_run(seed), marks_reuse) }
+  })
+}
+
+// Escapes about half of the letters in a line's addresses.
+fn respelled(line: Str, edit rng: random.Rng) -> Text {
+  var text = "", in_address = false
+  for char in line.chars {
+    if char is '/' | ' ' { in_address = char == '/' }
+    is_escaped = in_address and char != '/' and rng.below(2) == 0
+    text.add(if is_escaped { "%{Int(char).hex(2)}" } else { "{char}" })
+  }
+
+  text
+}
+
+test "respelling the addresses changes no command's answer" (steps: List<Step>, seed: u32)
+    with scenarios {
+  var model = Model {}, lines = List<Text>(), rng = random.new(seed)
+  for step in opening + steps {
+    line = model.apply(step) else continue
+    _ = model.settle()
+    lines.push(line + if rng.below(2) == 0 { " reuse" } else { "" })
+  }
+
+  with_tool(() => {
+    for command in ["check -", "rules -", "trace - {model.leads_to.keys().join(" ")}"] {
+      input = dated(lines.map(line => respelled(line, edit rng)))
+      expect run_command(respelled(command, edit rng), input: input)
+        == run_command(command, input: dated(lines))
+    }
   })
 }
 
