@@ -8,8 +8,6 @@
 - **Can the web server check that a redirect's target is live?** Here it has to, since a whole-folder
   rule also matches addresses that were never published. If it can't, only exact rules would always
   reach a live page in one step.
-- **Are `/café` and `/caf%C3%A9` one address?** Here they are two, though a browser sends the same request
-  for both. So one can be published while the other still redirects, with no `reuse` and no finding.
 - **How large is the site?** Every command checks the whole tree after each operation, so 20,000 pages
   take minutes. `rules` and `trace` could be much quicker if they checked only what changed.
 - **Is a merged page retired?** Here it isn't. It lives on as the page that it was merged into, and
@@ -24,15 +22,17 @@
 4. A link to a retired page never lands on some other page, unless one is put at that very address.
 5. After each operation, every address ever published is tried against both sets of redirects, and no
    loop, dead end or differing destination goes unreported.
+6. Writing an address in another of its spellings never changes an answer, and any address that's
+   printed reads back as itself.
 
 ## Other rules
 - A history's lines end with LF or CR LF. Any other kind of line break between two lines is refused.
 - A comment takes a whole line. A title runs from its line's first quote to the last, so it may hold
   quotes, but it's refused if it holds a dated operation, as when a line break has been lost.
 - An address has at least one name, so the home page can't be changed or merged into. A slash at the
-  end is dropped, and otherwise addresses are compared as they are spelled, including case and `%20`.
-- An address can't have an empty name, `.`, `..`, a control character, `"`, `#`, `*`, `?` or a space of
-  any kind, including a no-break or a zero-width one.
+  end is dropped.
+- A name can't be empty. It can hold a control character, a direction mark, `"`, `#`, `*`, `?`, `/`, `%`
+  or a space of any kind, including a no-break or a zero-width one, only as escapes. A `+` is no space.
 - A page is published or moved only to a free address, directly below a live page or the home page.
 - In a merge, pages with the same name are merged too, at every level. The page that was already there
   keeps its title.

@@ -27,6 +27,13 @@ A move, a merge or a retirement includes the pages below. A line has to end with
 page at an address that still leads to another one. Without that word it's refused, with a list of the
 addresses that it would take.
 
+Each address has one spelling, which all output and the Python module use. In a history or after
+`trace`, escapes are read as the UTF-8 characters that they spell, so /%c3%a9tudes is /études. Those for
+`%`, for a character that a name can't hold or for an invalid byte stay, in capitals: `%25`, `%20`,
+`%2F`, `%E9`. An address is refused if a `%` lacks its two hex digits, or a name comes out as `.` or `..`.
+There are two limits. Letter case matters, so /CS isn't /cs. And a letter with a combining accent differs
+from the single character, so /e%CC%81 isn't /%C3%A9, though they look alike when printed.
+
 **`check`** tries every address ever published against both sets of redirects, after each operation.
 It reports loops, dead ends and differing destinations as they arise, and exits with 1 if it found any.
 

@@ -2,21 +2,49 @@
 
 pub type Address = distinct Text where is_address(it)
 
-// `*` is kept for printing a whole-folder rule, and `"` for a title in a history.
-const reserved = ascii_set(`"#*?`)
-
 fn is_address(text: Str) -> Bool {
   names = text.strip_prefix("/") else return false
   names.split('/').all(name => name != "" and name != "." and name != "..")
-    and names.find_in(reserved) is none
-    and names.chars.all(char => not char.is_unsafe_to_print() and not is_any_space(char))
+    and text.chars.all(is_allowed)
+    and (not text.has('%') or one_spelling(text) == text)
+}
+
+// `*` is kept for printing a whole-folder rule, and `"` for a title in a history.
+fn is_allowed(char: Char) -> Bool {
+  char is not '"' | '#' | '*' | '?' and not char.is_unsafe_to_print() and not is_any_space(char)
 }
 
 // Unicode doesn't count its two zero-width spaces as white space.
 fn is_any_space(char: Char) -> Bool { char.is_space() or char is '\u{200b}' | '\u{feff}' }
 
-// Reads an address as people write it, with or without a slash at the end.
-pub fn Address.read(text: Str) -> Address? { Address.of(text.trim_suffix("/")) }
+// Reads an address as people or browsers write it, with or without escapes or a slash at the end.
+pub fn Address.read(text: Str) -> Address? {
+  if not text.chars.all(is_allowed) { return none }  // Respelling would escape it.
+  Address.of(try one_spelling(text.trim_suffix("/")))
+}
+
+// Returns none if a `%` doesn't have two hex digits after it.
+fn one_spelling(text: Str) -> Text? {
+  var names = List<Text>()
+  for name in text.split('/') { names.push(spell_name(try name.bytes.percent_decode())) }
+  names.join("/")
+}
+
+// Escapes just the bytes that a name can't hold as they are.
+fn spell_name(bytes: [u8]) -> Text {
+  var name = "", at = 0
+  while at < bytes.size {
+    if bytes.decode_char(at) is some((char, size)) and is_allowed(char) and char is not '/' | '%' {
+      name.push_char(char)
+      at += size
+    } else {
+      name.add(bytes[at..at + 1].percent_encode())
+      at += 1
+    }
+  }
+
+  name
+}
 
 // Whole names have to match, so /biology isn't within /bio.
 pub spec fn lies_in(address: Address, folder: Address) -> Bool {
