@@ -1,19 +1,7 @@
 # Notes
 
 ## Open questions about the spec
-- **What makes a reuse deliberate?** Here, the word `reuse` on the operation. Without it, an operation
-  that would take an old address from a page that's still live is refused, and the replay stops.
-  One `reuse` covers every address that its operation takes, so someone who writes it in advance never
-  sees the list. The alternative is to name each address, or to have `check` report them.
-- **Can the web server check that a redirect's target is live?** Here it has to, since a whole-folder
-  rule also matches addresses that were never published. If it can't, only exact rules would always
-  reach a live page in one step.
-- **How large is the site?** Every command checks the whole tree after each operation, so 20,000 pages
-  take minutes. `rules` and `trace` could be much quicker if they checked only what changed.
-- **Is a merged page retired?** Here it isn't. It lives on as the page that it was merged into, and
-  its addresses follow that page.
-- **Whose tree does the command keep?** Here, the Python module's. It still makes every change to the
-  tree, and the command replaces only the redirects.
+None.
 
 ## Rules that must always hold
 1. A live page always wins over a redirect from the same address.
@@ -24,6 +12,8 @@
    loop, dead end or differing destination goes unreported.
 6. Writing an address in another of its spellings never changes an answer, and any address that's
    printed reads back as itself.
+7. `check` lists every address that an operation takes from a page that's still live, and no other, as
+   reused.
 
 ## Other rules
 - A history's lines end with LF or CR LF. Any other kind of line break between two lines is refused.
@@ -36,15 +26,23 @@
 - A page is published or moved only to a free address, directly below a live page or the home page.
 - In a merge, pages with the same name are merged too, at every level. The page that was already there
   keeps its title.
+- A merged page isn't retired. It lives on as its survivor, and its addresses follow that page.
+- One `reuse` covers every address that its operation takes.
 - A page needs no `reuse` to go back to an old address of its own, or to take a retired page's.
 - A reused address follows its new page from then on. It doesn't go back if that page is retired.
-- `reuse` is harmless where no address is taken.
+- `check` lists the reused addresses before an operation's findings, with the places and in the order
+  that a refusal would give. A `reuse` that takes nothing is harmless, and adds nothing to the report.
+- A reuse is no finding. It doesn't change the summary or the exit code, and `rules` and `trace` don't
+  list it.
 - A refused operation ends the replay. What `check` has printed by then stands, with no summary.
-- An operation is also refused if the Python module then lists other pages than it should have left.
+- The tree stays the Python module's. It makes every change, and the command replaces only the redirects.
+- Every command checks the whole tree after each operation, and refuses the operation if the module lists
+  other pages than it should have left. Minutes for 20,000 pages are acceptable.
 - A loop is a redirect back to an address already visited, or more than 20 in a row, as in a browser.
 - A dead end is a redirect that ends at no page, even for a retired one, or no answer for a live page.
   A retired page's address that's simply not found is no fault.
 - A finding is printed when it arises, when its kind or either side's page changes, and when it clears.
   `check` exits with 1 even if all of them cleared.
+- `rules` is for a server that serves live pages first, and checks that a target is live.
 - If a whole-folder rule would save no lines, exact rules are used.
 - No rule names the home page, so pages that move up to the top can't share one such as `/a/* -> /*`.
