@@ -36,9 +36,11 @@ from the single character, so /e%CC%81 isn't /%C3%A9, though they look alike whe
 
 **`check`** tries every address ever published against both sets of redirects, after each operation.
 It reports loops, dead ends and differing destinations as they arise, and exits with 1 if it found any.
+It also lists each address that a `reuse` takes. That's no finding, so it doesn't change the exit code.
 
-    $ out/oldlinks check examples/university.history | head -4
+    $ out/oldlinks check examples/university.history | head -5
     line 20: 2016-09-05 publish /cs reuse
+      reused: /cs (its earlier page is now at /informatics)
       differs: /computing
         old: /computing -> /cs "Cultural Studies"
         new: /computing -> /informatics "Computer Science"

@@ -19,8 +19,10 @@ pub type Links {
 
 pub type Answer = page | redirect(Address) | no_page
 
-// Pages were put at addresses that still lead to others. Each maps to where its own page is now.
-pub data AddressesInUse { leads_to: Map<Address, Address> }
+// The addresses that an operation takes from live pages, each with where that page is now.
+pub type Taken = Map<Address, Address>
+
+pub data AddressesInUse { leads_to: Taken }
 
 pub fn Links.new() -> Links { Links { tree: Tree.empty(), owners: Map(), rules: Rules {} } }
 
@@ -61,7 +63,7 @@ pub fn Links.destination(self, address: Address) -> Address? {
 }
 
 // Brings the redirects up to date with the tree that an operation has left.
-pub fn Links.update(edit self, take tree: Tree, may_reuse: Bool) {
+pub fn Links.update(edit self, take tree: Tree, may_reuse: Bool) -> Taken {
   claim if succeeds { identical(@tree, old tree) } else { identical(self, old self) }
 
   // It's refused just when a page would take another live page's old address by accident.
@@ -95,6 +97,7 @@ pub fn Links.update(edit self, take tree: Tree, may_reuse: Bool) {
   for address, id in tree.ids { @owners[address] = id }
   @rules = Rules.covering(destinations(@owners, tree))
   @tree = tree
+  taken
 }
 
 spec fn takes_an_address(owners: Map<Address, PageId>, tree: Tree) -> Bool {
@@ -103,18 +106,14 @@ spec fn takes_an_address(owners: Map<Address, PageId>, tree: Tree) -> Bool {
   }
 }
 
-spec fn lists_taken(
-  taken: Map<Address, Address>,
-  owners: Map<Address, PageId>,
-  tree: Tree,
-) -> Bool {
+spec fn lists_taken(taken: Taken, owners: Map<Address, PageId>, tree: Tree) -> Bool {
   (every address, _ in taken { owners.has(address) }) and every address, id in owners {
     now = tree.addresses.get(id)
     taken.get(address) == if tree.ids.has(address) and now != address { now } else { none }
   }
 }
 
-fn taken_addresses(owners: Map<Address, PageId>, tree: Tree) -> Map<Address, Address> {
+fn taken_addresses(owners: Map<Address, PageId>, tree: Tree) -> Taken {
   claim lists_taken(result, owners, tree)
   claim result.is_empty() == not takes_an_address(owners, tree)
 

@@ -3,7 +3,7 @@ import ./helpers { tree_of }
 // Each listing is the whole tree after one operation.
 fn links_after(listings: [List<Text>]) -> Links {
   var links = Links.new()
-  for listing in listings { links.update(tree_of(listing), may_reuse: false) }
+  for listing in listings { _ = links.update(tree_of(listing), may_reuse: false) }
   links
 }
 
@@ -34,13 +34,13 @@ test "an old address can't be taken by accident" {
 
 test "a reused address follows its new page, and never goes back to the first" {
   var links = links_after([["/a 1"], ["/b 1"], ["/c 1"]])
-  links.update(tree_of(["/b 2", "/c 1"]), may_reuse: true)
+  _ = links.update(tree_of(["/b 2", "/c 1"]), may_reuse: true)
   expect links.answer("/b") == :page and links.answer("/a") == :redirect("/c")
 
-  links.update(tree_of(["/d 2", "/c 1"]), may_reuse: false)
+  _ = links.update(tree_of(["/d 2", "/c 1"]), may_reuse: false)
   expect links.answer("/b") == :redirect("/d")
 
-  links.update(tree_of(["/c 1"]), may_reuse: false)
+  _ = links.update(tree_of(["/c 1"]), may_reuse: false)
   expect links.answer("/b") == :no_page
 }
 
@@ -51,7 +51,10 @@ test "a retired page's addresses are free, and don't lead to a page that takes o
 
 test "a folder rule gives way to a live page, and never leads to a missing one" {
   var links = links_after([["/a 1", "/a/x 2", "/a/y 3"], ["/b 1", "/b/x 2", "/b/y 3"]])
-  links.update(tree_of(["/a 4", "/a/z 5", "/b 1", "/b/x 2", "/b/y 3", "/b/z 6"]), may_reuse: true)
+  _ = links.update(
+    tree_of(["/a 4", "/a/z 5", "/b 1", "/b/x 2", "/b/y 3", "/b/z 6"]),
+    may_reuse: true,
+  )
   expect links.rules.listing() == "/a/* -> /b/*\n"
   expect links.answer(each("/a", "/a/z")) == :page
   expect links.answer("/a/x") == :redirect("/b/x") and links.answer("/a/typo") == :no_page

@@ -37,7 +37,7 @@ fn check(entries: [Entry]) -> u8 {
       and Report.add.calls.size == Replay.apply.calls.size
   }
 
-  claim before Report.add(_, entry, _) {
+  claim before Report.add(_, entry, _, _) {
     entries.get(Report.add.calls.size) == entry
       and Replay.apply.calls.size == Report.add.calls.size + 1
   }
@@ -68,8 +68,8 @@ fn check(entries: [Entry]) -> u8 {
 
   var replay = Replay.new(), report = Report.new()
   for entry in entries {
-    replay.apply(entry)
-    io.write_stdout(report.add(entry, replay))
+    taken = replay.apply(entry)
+    io.write_stdout(report.add(entry, taken, replay))
   }
 
   io.write_stdout(report.summary(replay))

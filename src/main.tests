@@ -132,6 +132,7 @@ test "check reports each finding at the operation that causes it, and when it cl
   ])
   stdout = """
     line 4: 2020-01-01 publish /b reuse
+      reused: /b (its earlier page is now at /c)
       differs: /a
         old: /a -> /b "/b"
         new: /a -> /c "/a"
@@ -166,6 +167,79 @@ test "check reports each finding at the operation that causes it, and when it cl
       loops                      4    4
       dead ends                  1    1
       differing destinations     2    0
+
+    """
+  with_tool(() => {
+    expect run_command("check -", input: input) == CommandResult { exit_code: 1, stdout }
+  })
+}
+
+test "check lists each address that a reuse takes, and doesn't count it as a finding"
+    with scenarios {
+  input = """
+    2020-01-01 publish /cs "CS"
+    2020-01-01 publish /cs/apply "Apply to CS"
+    2020-01-01 publish /culture "Culture"
+    2020-01-01 publish /culture/apply "Apply to Culture"
+    2021-01-01 move /cs /inf
+    2022-01-01 move /culture /cs reuse
+    """
+  stdout = """
+    line 6: 2022-01-01 move /culture /cs reuse
+      reused: /cs (its earlier page is now at /inf)
+      reused: /cs/apply (its earlier page is now at /inf/apply)
+
+    6 operations, 6 addresses ever published, 4 live pages.
+    No loops, dead ends or differing destinations.
+
+    """
+  with_tool(() => {
+    expect run_command("check -", input: input) == CommandResult { stdout }
+  })
+}
+
+test "a page's own address, or a retired page's, isn't listed as reused" with scenarios {
+  input = """
+    2020-01-01 publish /a "A"
+    2020-01-02 move /a /b reuse
+    2020-01-03 move /b /a reuse
+    2020-01-04 publish /c "C"
+    2020-01-05 retire /c
+    2020-01-06 publish /c "New C" reuse
+    2020-01-07 publish /%62 "B" reuse
+    """
+  stdout = """
+    line 7: 2020-01-07 publish /b reuse
+      reused: /b (its earlier page is now at /a)
+
+    7 operations, 3 addresses ever published, 3 live pages.
+    No loops, dead ends or differing destinations.
+
+    """
+  with_tool(() => {
+    expect run_command("check -", input: input) == CommandResult { stdout }
+  })
+}
+
+test "a reuse is listed before its operation's findings" with scenarios {
+  input = """
+    2009-09-01 publish /computing "CS"
+    2011-08-15 move /computing /cs
+    2014-09-01 move /cs /inf
+    2016-09-05 publish /cs "Culture" reuse
+    """
+  stdout = """
+    line 4: 2016-09-05 publish /cs reuse
+      reused: /cs (its earlier page is now at /inf)
+      differs: /computing
+        old: /computing -> /cs "Culture"
+        new: /computing -> /inf "CS"
+
+    4 operations, 3 addresses ever published, 2 live pages.
+    Addresses with            ever  now
+      loops                      0    0
+      dead ends                  0    0
+      differing destinations     1    1
 
     """
   with_tool(() => {
@@ -248,16 +322,17 @@ fn expect_model_output(steps: [Step], marks_reuse: Bool) {
   var model = Model {}, expected = ModelReport {}, lines = List<Text>()
   for step in steps {
     var line = model.apply(step) else continue
-    if not model.settle().is_empty() {
+    taken = model.settle()
+    if not taken.is_empty() {
       if not marks_reuse { return expect_check(lines + [line], 2, expected.text) }
       line.add(" reuse")
     }
 
     lines.push(line)
-    expected.add(line, model)
+    expected.add(line, taken, model)
   }
 
-  exit_code: u8 = if expected.text.is_empty() { 0 } else { 1 }
+  exit_code: u8 = if expected.is_clean() { 0 } else { 1 }
   expect_check(lines, exit_code, expected.text + expected.summary(model))
 
   paths = model.leads_to.keys()
@@ -281,6 +356,30 @@ test "they do on a long history too, and a refusal leaves what was printed" (see
   with_tool(() => {
     for marks_reuse in [true, false] { expect_model_output(long_run(seed), marks_reuse) }
   })
+}
+
+test "check lists what the refusal would name, in the same order" (seed: Seed) with scenarios {
+  var model = Model {}, earlier = List<Text>()
+  with_tool(() => {
+    for step in long_run(seed) {
+      line = model.apply(step) else continue
+      if model.settle().size > 1 { expect_listed_as_refused(earlier, line) }
+      earlier.push("{line} reuse")
+    }
+  })
+}
+
+fn expect_listed_as_refused(earlier: [Text], line: Text) {
+  heading = "line {earlier.size + 1}: "
+  message = run_command("rules -", input: dated(earlier + [line])).stderr
+  var section = "{heading}2020-01-01 {line} reuse\n"
+  for sentence in message.trim_prefix("oldlinks: {heading}").split_text(". ") {
+    (address, some(now)) = sentence.cut_text(" still leads to the page at ") else continue
+    section.add("  reused: {address} (its earlier page is now at {now})\n")
+  }
+
+  report = run_command("check -", input: dated(earlier + ["{line} reuse"])).stdout
+  expect report.cut_text(section).1 is some(rest) and not rest.contains("reused:")
 }
 
 // Escapes about half of the letters in a line's addresses.

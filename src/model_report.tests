@@ -30,10 +30,16 @@ pub fn new_route(model: Model, path: Text) -> Text {
 
 fn title_in(route: Str) -> Text? { Text(try route.cut('"').1) }
 
+pub fn ModelReport.is_clean(self) -> Bool { @audits.all(found => found.is_empty()) }
+
 // The model has just applied `line`.
-pub fn ModelReport.add(edit self, line: Str, model: Model) {
+pub fn ModelReport.add(edit self, line: Str, taken: [(Text, Text)], model: Model) {
   previous = @audits.last() else Map()
   var found = Map<Text, Seen>(), changes = ""
+  for (path, now) in taken {
+    changes.add("  reused: {path} (its earlier page is now at {now})\n")
+  }
+
   for path, _ in model.leads_to {
     fault = model.fault(path) else {
       if previous.has(path) { changes.add("  cleared: {path}\n") }
@@ -58,7 +64,7 @@ fn without_title(line: Str) -> Text { line.cut('"').0.trim() + (line.cut_last('"
 pub fn ModelReport.summary(self, model: Model) -> Text {
   totals = "{@audits.size} operations, {model.leads_to.size} addresses ever published, "
     + "{model.live.size.with_noun("live page", "live pages")}.\n"
-  if @audits.all(found => found.is_empty()) {
+  if @is_clean() {
     return totals + "No loops, dead ends or differing destinations.\n"
   }
 
@@ -78,7 +84,8 @@ fn ModelReport.counts(self, model: Model, fault: Fault) -> Text {
   "{ever}".pad_start(6) + "{now}".pad_start(5)
 }
 
-// No rule gives the order of one operation's findings, so the model doesn't copy it.
+// No rule gives the order of one operation's findings, so the model doesn't copy it. Reused
+// addresses are sorted too, and another test compares their order with a refusal's.
 pub fn with_findings_sorted(report: Str) -> List<Text> {
   report.split_text("\n\n").map(section => {
     if not section.starts_with("line ") { return Text(section) }

@@ -7,8 +7,8 @@ const biology: List<Text> = ["/biology 4", "/biology/x 5"]
 // The site has the pages above, and page 6 has been retired.
 fn accepts(line: Text, listing: [Text]) -> Bool {
   var links = Links.new()
-  links.update(tree_of(bio + biology + ["/old 6"]), may_reuse: false)
-  links.update(tree_of(bio + biology), may_reuse: false)
+  _ = links.update(tree_of(bio + biology + ["/old 6"]), may_reuse: false)
+  _ = links.update(tree_of(bio + biology), may_reuse: false)
   is_right(links, history.parse(dated([line]))[0].operation, tree_of(listing))
 }
 
@@ -55,7 +55,7 @@ test "in a merge, a page keeps its number if it has no namesake" {
 
 test "a page that the merge also moves isn't a namesake" {
   var links = Links.new()
-  links.update(tree_of(["/a 1", "/a/b 2", "/a/b/b 3 4"]), may_reuse: false)
+  _ = links.update(tree_of(["/a 1", "/a/b 2", "/a/b/b 3 4"]), may_reuse: false)
   expect is_right(links, :merge("/a/b", "/a"), tree_of(["/a 1 2", "/a/b 3 4"]))
   expect not is_right(links, :merge("/a/b", "/a"), tree_of(["/a 1 2", "/a/b 4 3"]))
 }

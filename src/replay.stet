@@ -2,7 +2,7 @@
 import ./address { lies_in }
 import ./audit { Findings }
 import ./history { Entry }
-import ./links { AddressesInUse, Links }
+import ./links { AddressesInUse, Links, Taken }
 import ./old_site { Refused, Site }
 import ./outcome { takes }
 import ./tree { Tree }
@@ -23,13 +23,13 @@ pub fn Replay.of(entries: [Entry]) -> Replay {
   }
 
   var replay = Replay.new()
-  for entry in entries { replay.apply(entry) }
+  for entry in entries { _ = replay.apply(entry) }
   replay
 }
 
 // A refusal ends the replay. The Python module has no undo, so its tree may be a step ahead by
 // then.
-pub fn Replay.apply(edit self, entry: Entry) {
+pub fn Replay.apply(edit self, entry: Entry) -> Taken {
   // Each link goes where the operation takes its page, unless its address is reused on purpose. A
   // link to a retired page reaches only a page that's put at that very address.
   claim if succeeds {

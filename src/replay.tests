@@ -43,7 +43,7 @@ fn expect_agreement_throughout(steps: [Step]) {
       line.add(" reuse")
     }
 
-    replay.apply(history.parse(dated([line]))[0])
+    _ = replay.apply(history.parse(dated([line]))[0])
     lines.push(line)
     expect_agreement(replay, model)
   }

@@ -1,9 +1,10 @@
-// Words what the audits of a replay find.
+// Words what the audits of a replay find, and which addresses its operations reuse.
 import printf
 import unicode
 import ./address { Address }
 import ./audit { Fault, Findings }
 import ./history { Entry }
+import ./links { Taken }
 import ./old_site { Site, Visit }
 import ./replay { Replay }
 
@@ -19,20 +20,20 @@ pub fn Report.new() -> Report { Report {} }
 pub fn Report.is_clean(self) -> Bool { @ever_found.is_empty() }
 
 // Audits the replay, which has just applied `entry`, and returns the text for what that changed.
-pub fn Report.add(edit self, entry: Entry, replay: Replay) -> Text {
+pub fn Report.add(edit self, entry: Entry, taken: Taken, replay: Replay) -> Text {
   claim Replay.audit.calls.size == 1
   claim last Replay.audit returned found and identical(@standing, found)
   claim has_recorded(old self, self)
 
-  // The text is what changed since the previous audit, under the operation's line.
+  // The text is what was reused and then what changed since the previous audit, under one heading.
   claim any change_lines(earlier, later, _) returned lines {
     identical(earlier, old @standing)
       and identical(later, @standing)
-      and result == section(entry, lines)
+      and result == section(entry, reuse_lines(taken) + lines)
   }
 
   findings = replay.audit()
-  text = section(entry, change_lines(@standing, findings, replay))
+  text = section(entry, reuse_lines(taken) + change_lines(@standing, findings, replay))
   @record(findings)
   text
 }
@@ -57,6 +58,10 @@ fn Report.record(edit self, take findings: Findings) {
 
   @operations += 1
   @standing = findings
+}
+
+fn reuse_lines(taken: Taken) -> List<Text> {
+  taken.map((address, now) => "  reused: {address} (its earlier page is now at {now})\n")
 }
 
 spec fn tells(lines: [Text], address: Address, fault: Fault) -> Bool {
