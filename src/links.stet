@@ -69,8 +69,9 @@ pub fn Links.update(edit self, take tree: Tree, may_reuse: Bool) -> Taken {
   // It's refused just when a page would take another live page's old address by accident.
   claim fails == (not may_reuse and takes_an_address(old @owners, old tree))
 
-  // A refusal names all that a deliberate reuse would take, and nothing else.
+  // A refusal names all that a deliberate reuse would take, and nothing else. So does the result.
   claim if fails AddressesInUse { leads_to } { lists_taken(leads_to, old @owners, old tree) }
+  claim if succeeds { lists_taken(result, old @owners, old tree) }
 
   // An address belongs to the page that's live there, and otherwise stays with the page that it
   // had.

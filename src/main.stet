@@ -42,6 +42,10 @@ fn check(entries: [Entry]) -> u8 {
       and Replay.apply.calls.size == Report.add.calls.size + 1
   }
 
+  claim before Report.add(_, _, listed, _) {
+    last Replay.apply returned taken and identical(listed, taken)
+  }
+
   claim if succeeds {
     Report.add.calls.size == entries.size and Replay.apply never failed
   }

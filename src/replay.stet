@@ -43,6 +43,19 @@ pub fn Replay.apply(edit self, entry: Entry) -> Taken {
     }
   }
 
+  // No link is given away unseen. The result lists just those that stop reaching a page that's
+  // still live, each with where the operation left that page.
+  claim if succeeds {
+    every link, id in old @links.owners {
+      now = @links.tree.addresses.get(id)
+      result.get(link) == if @links.destination(link) == now { none } else { now }
+    }
+  }
+
+  claim if succeeds {
+    every link, _ in result { entry.may_reuse and (old @links.owners).has(link) }
+  }
+
   // A printed link stops working only if someone retires its page, or a page above that.
   claim if succeeds {
     every link, _ in old @links.owners {

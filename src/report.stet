@@ -61,6 +61,12 @@ fn Report.record(edit self, take findings: Findings) {
 }
 
 fn reuse_lines(taken: Taken) -> List<Text> {
+  // There's a line for each address, and no other.
+  claim result.size == taken.size
+  claim every address, now in taken {
+    result.has("  reused: {address} (its earlier page is now at {now})\n")
+  }
+
   taken.map((address, now) => "  reused: {address} (its earlier page is now at {now})\n")
 }
 
