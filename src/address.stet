@@ -5,9 +5,11 @@ pub type Address = distinct Text where is_address(it)
 fn is_address(text: Str) -> Bool {
   names = text.strip_prefix("/") else return false
   names.split('/').all(name => name != "" and name != "." and name != "..")
-    and text.chars.all(is_allowed)
-    and (not text.has('%') or one_spelling(text) == text)
+    and is_all_allowed(text)
+    and one_spelling(text) == text
 }
+
+fn is_all_allowed(text: Str) -> Bool { text.chars.all(is_allowed) }
 
 // `*` is kept for printing a whole-folder rule, and `"` for a title in a history.
 fn is_allowed(char: Char) -> Bool {
@@ -19,12 +21,29 @@ fn is_any_space(char: Char) -> Bool { char.is_space() or char is '\u{200b}' | '\
 
 // Reads an address as people or browsers write it, with or without escapes or a slash at the end.
 pub fn Address.read(text: Str) -> Address? {
-  if not text.chars.all(is_allowed) { return none }  // Respelling would escape it.
+  if not is_all_allowed(text) { return none }  // Respelling would escape it.
   Address.of(try one_spelling(text.trim_suffix("/")))
+}
+
+pub proof fn reads_back_as_itself(address: Address) {
+  claim Address.read("{address}") == address
+
+  // A slash at the end would leave an empty name after it.
+  names = Str(address).bytes[1..]
+  if names.last() == '/' {
+    parts_join(names[..names.size - 1], '/', [])
+    prove names == names[..names.size - 1] + ['/'] + []
+    prove names.parts('/')[names.parts('/').size - 1].size == 0
+  }
+
+  prove names.size > 0
+  prove not Str(address).ends_with("/")
+  prove Str(address).trim_suffix("/") == Str(address)
 }
 
 // Returns none if a `%` doesn't have two hex digits after it.
 fn one_spelling(text: Str) -> Text? {
+  if not text.has('%') { return text }
   var names = List<Text>()
   for name in text.split('/') { names.push(spell_name(try name.bytes.percent_decode())) }
   names.join("/")
