@@ -30,15 +30,7 @@ pub proof fn reads_back_as_itself(address: Address) {
 
   // A slash at the end would leave an empty name after it.
   names = Str(address).bytes[1..]
-  if names.last() == '/' {
-    parts_join(names[..names.size - 1], '/', [])
-    prove names == names[..names.size - 1] + ['/'] + []
-    prove names.parts('/')[names.parts('/').size - 1].size == 0
-  }
-
-  prove names.size > 0
-  prove not Str(address).ends_with("/")
-  prove Str(address).trim_suffix("/") == Str(address)
+  if names.last() == '/' { parts_join(names[..names.size - 1], '/', []) }
 }
 
 // Returns none if a `%` doesn't have two hex digits after it.
