@@ -19,6 +19,7 @@ class History:
     def __init__(self):
         self.lines = []
         self.leads_to = {}  # every address ever published -> where its page is, or None
+        self.reused = []  # the lines that check has to print for the addresses that were taken
 
     def live(self):
         return [path for path, now in self.leads_to.items() if path == now]
@@ -36,9 +37,11 @@ class History:
 
     def record(self, line, arrivals):
         arrivals = {path: path for path in arrivals}
-        reuses = any(self.leads_to.get(path) not in (None, path) for path in arrivals)
+        taken = [path for path in arrivals if self.leads_to.get(path) not in (None, path)]
+        for path in taken:
+            self.reused.append(f"  reused: {path} (its earlier page is now at {self.leads_to[path]})")
         self.leads_to.update(arrivals)
-        self.lines.append(f"2020-01-01 {line}{' reuse' if reuses else ''}\n")
+        self.lines.append(f"2020-01-01 {line}{' reuse' if taken else ''}\n")
 
 
 def university(departments):
@@ -105,7 +108,11 @@ def check(history, exit_code):
     assert f'\nnew: {path} -> {now} "' in run("trace", history, 0, path)
 
     totals = f"{len(history.leads_to):,} addresses ever published, {len(history.live()):,} live pages."
-    assert totals in run("check", history, exit_code), totals
+    report = run("check", history, exit_code)
+    assert totals in report, totals
+    reused = [line for line in report.splitlines() if line.startswith("  reused: ")]
+    assert sorted(reused) == sorted(history.reused), set(reused) ^ set(history.reused)
+    print(f"{len(reused)} addresses reused")
 
 
 check(university(int(sys.argv[1]) if sys.argv[1:] else 40), exit_code=1)
