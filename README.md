@@ -66,7 +66,7 @@ for ever.
 Each exits with 2 if the history can't be read, an operation is refused or the output can't be written.
 The time grows with operations times addresses. `check` takes about 5 seconds for 1,000 operations and
 3,000 addresses, and a minute for 3,900 and 12,000. For a site of 20,000 pages it takes 6 minutes, and
-`rules` takes 2.
+`rules` takes 2. If every address keeps an escape such as `%20`, allow about twice as long.
 
 ## What's proved
 
@@ -80,13 +80,15 @@ operations, after it has been read.
 - An address goes wherever each operation takes its page, until another page is put there. While the
   first page is live, that's refused unless it's marked as deliberate. The refusal holds every address
   that would be taken, and no other.
+- `check` lists as reused every address that an operation takes from a page that's still live, and no
+  other. It gives where each of those pages is now, before the operation's findings.
 - A link stops working only if the history retires its page, or a page above that. From then on it
   isn't redirected, until a page has been put at that very address.
 - After each operation, `check` asks the Python module about every address ever published. It has a
   finding for just those where the two sides don't reach the same page, and don't both say at once
   that there's none. Each finding is of the kind that Python's answer shows.
 - `check` prints a line for each finding when it arises, changes or clears, before it goes on to the
-  next operation. It prints nothing for an operation that changes no finding.
+  next operation. It prints nothing for an operation that takes no address and changes no finding.
 - If `check` reaches the end of a history, its result is 0 if nothing was ever found, and 1 otherwise.
   The record that it keeps for the summary holds just what was found.
 
@@ -95,17 +97,23 @@ the operation should leave, with their numbers, or the replay stops at that line
 an address goes and when a link stops working rest on that check. If the module crashes, gives an
 invalid address or lists a page twice, the program ends with a panic and exits with 101.
 
+**Checked whenever an address is made:** it has to be in its one spelling, even if it comes from the
+Python module. From that it's proved that a printed address reads back as itself.
+
 **Checked on every request:** a whole-folder rule also matches addresses that were never published, and
 redirects one only if its target is live. The printed rules don't include that check.
 
 **Only tested:**
 
 - The Python module, and following its redirects as a browser would.
+- That all the spellings of an address are read as one, and which one that is.
 - Reading a history, that a valid one is never refused, and the words of a refusal.
+- That `check` lists reused addresses in a refusal's order.
 - That `check`'s steps all work on the same replay, and that its result becomes the exit code.
 - The headings and routes in a report, counting the summary, and all that `rules` and `trace` print.
 - That the table is as short as it can be.
 
 Generated histories are compared with a plain model, including what `check` and `trace` print and their
-exit codes. Their tables are compared with a search for the shortest. test/large.py reads the printed
-rules back, and tries them on a large site.
+exit codes. They're also respelled with escapes, which mustn't change any command's answer. Their tables
+are compared with a search for the shortest. test/large.py reads the printed rules back, and tries them
+on a large site.
