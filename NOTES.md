@@ -1,19 +1,27 @@
 # Notes
 
 ## Open questions about the spec
-None.
+- Should `export` also refuse an address that holds `%00` or `%0A`? It exports both, since the ticket names
+  just two unsafe kinds. As far as we know, Apache turns away a request with `%00` before it tries any line,
+  and takes a line feed as an ordinary byte only with `RegexDefaultOptions DOTALL DOLLAR_ENDONLY`, which
+  is the default in recent versions. Without that, the line for /a would match a live /a%0A.
 
 ## Rules that must always hold
 1. A live page always wins over a redirect from the same address.
-2. Every new redirect reaches a live page in one step.
+2. Every new redirect reaches a live page in one step, except where an exported folder line catches an
+   address that was never published.
 3. An old address follows its original page until someone deliberately reuses it or retires the page.
 4. A link to a retired page never lands on some other page, unless one is put at that very address.
 5. After each operation, every address ever published is tried against both sets of redirects, and no
    loop, dead end or differing destination goes unreported.
 6. Writing an address in another of its spellings never changes an answer, and any address that's
-   printed reads back as itself.
+   printed reads back as itself. Only the lines of an export use Apache's spelling instead.
 7. `check` lists every address that an operation takes from a page that's still live, and no other, as
    reused.
+8. On a server that only obeys the first matching line of an export, no live page matches any line, and
+   every old address gets its right answer in one step, with or without a slash at its end. That's a
+   redirect to where its page is now, or 410 if the page was retired.
+9. On that server no request is redirected for ever, even for an address that was never published.
 
 ## Other rules
 - A history's lines end with LF or CR LF. Any other kind of line break between two lines is refused.
@@ -44,5 +52,15 @@ None.
 - A finding is printed when it arises, when its kind or either side's page changes, and when it clears.
   `check` exits with 1 even if all of them cleared.
 - `rules` is for a server that serves live pages first, and checks that a target is live.
-- If a whole-folder rule would save no lines, exact rules are used.
+- If a whole-folder rule would save no lines, `rules` uses exact ones.
 - No rule names the home page, so pages that move up to the top can't share one such as `/a/* -> /*`.
+- In an export only an old address gets a line, one at most, which gives its own right answer. From the
+  top down, it gets none if the nearest folder line above it gives that answer. Otherwise it gets a folder
+  line if it and all below it then need fewer lines, and an exact line if not.
+- An export is sorted name by name, on the bytes of the one spelling, with an address after all that are
+  below it: /a/b, /a, /a-b.
+- A pattern has the address's escapes decoded once. ASCII letters, digits, `/`, `-`, `_` and `~` stand as
+  they are, a dot is `\.`, and any other byte is `\x` with two capital hex digits. A target is in its one
+  spelling, but with a space for `%20` and `%` for `%25`.
+- `export` refuses an unsafe address under any options, and one with `%2F` even if no address is old. It
+  names each once, on a line of its own, in the order in which they were first published.
