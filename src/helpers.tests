@@ -1,4 +1,5 @@
 import ./address { Address }
+import ./links { Links }
 import ./old_site { Page, PageId }
 import ./tree { Tree }
 
@@ -20,4 +21,11 @@ pub fn tree_of(listing: [Text]) -> Tree {
     ids = words[1..].map(word => PageId(word.to_int() else panic("a page's number")))
     Page { address: Address(words[0]), id: ids[0], absorbed: ids[1..] }
   }))
+}
+
+// The links of a site that had each of these trees in turn, written as for `tree_of`.
+pub fn links_after(listings: [List<Text>]) -> Links {
+  var links = Links.new()
+  for listing in listings { _ = links.update(tree_of(listing), may_reuse: true) }
+  links
 }

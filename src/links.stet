@@ -62,6 +62,9 @@ pub fn Links.destination(self, address: Address) -> Address? {
   }
 }
 
+// Returns each address that was published and isn't live, with where its page is now.
+pub fn Links.old_addresses(self) -> Targets { destinations(@owners, @tree) }
+
 // Brings the redirects up to date with the tree that an operation has left.
 pub fn Links.update(edit self, take tree: Tree, may_reuse: Bool) -> Taken {
   claim if succeeds { identical(@tree, old tree) } else { identical(self, old self) }
