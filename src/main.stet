@@ -1,6 +1,7 @@
 // oldlinks check HISTORY
 // oldlinks rules HISTORY
 // oldlinks trace HISTORY ADDRESS...
+// oldlinks export [--temporary] HISTORY
 //
 // Replays a history of changes to a web site, through the web office's Python module and through
 // the redirect upkeep that replaces its own.
@@ -8,6 +9,8 @@ import cli
 import io
 import system
 import ./address { Address }
+import ./apache
+import ./export
 import ./history { Entry, InvalidLine }
 import ./replay { RefusedLine, Replay }
 import ./report { Report }
@@ -19,11 +22,17 @@ type Command =
   | check(history: cli.FileOrDash)  // compare the old redirects with the new after each operation
   | rules(history: cli.FileOrDash)  // print the new redirects
   | trace(history: cli.FileOrDash, addresses: Addresses)  // show where addresses lead at the end
+  | export(history: cli.FileOrDash, ExportOptions)  // print redirects that Apache can load
+
+data ExportOptions {
+  temporary: Bool,  // write 302 for 301, for a trial
+}
 
 type Addresses = List<Text> where it.size > 0
 data NotAnAddress { text: Text }
 
 Options is cli.Cli { command as "COMMAND" }
+ExportOptions is cli.Cli
 
 fn read_history(file: cli.FileOrDash) -> List<Entry> {
   history.parse(io.reader_or_stdin(file.path()).read_all())
@@ -91,11 +100,18 @@ fn print_routes(entries: [Entry], texts: [Text]) -> u8 {
   0
 }
 
+fn print_export(entries: [Entry], options: ExportOptions) -> u8 {
+  lines = export.lines(Replay.of(entries).links)
+  io.write_stdout(apache.listing(lines, options.temporary))
+  0
+}
+
 fn run(command: Command) -> u8 {
   match command {
     :check(file) => check(read_history(file))
     :rules(file) => print_rules(read_history(file))
     :trace(file, addresses) => print_routes(read_history(file), addresses)
+    :export(file, options) => print_export(read_history(file), options)
   }
 }
 

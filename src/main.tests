@@ -422,3 +422,47 @@ test "a chain is reported once it's longer than a browser will follow" with scen
     expect result.stdout.contains("/n20 (too many redirects)\n    new: /n0 -> /n21 \"/n0\"\n\n")
   })
 }
+
+fn expect_export(command: Str, operations: [Text], lines: [Text]) {
+  stdout = lines.map(line => "{line}\n").join("")
+  with_tool(() => {
+    expect run_command(command, input: dated(operations)) == CommandResult { stdout }
+  })
+}
+
+test "export spells patterns and targets as Apache needs them" with scenarios {
+  operations: List<Text> = [
+    "publish /%c3%a9%20c++",
+    "publish /~lab_1.html",
+    "publish /%2541",
+    "move /é%20c++ /%C3%A9tudes%20r&d",
+    "move /~lab_1.html /100%2520",
+    "retire /%2541",
+  ]
+  expect_export("export -", operations, [
+    `RedirectMatch 410 "^/\x2541/?$"`,
+    `RedirectMatch 301 "^/~lab_1\.html/?$" "/100%20"`,
+    `RedirectMatch 301 "^/\xC3\xA9\x20c\x2B\x2B/?$" "/études r&d"`,
+  ])
+}
+
+test "a temporary export writes 302 for the status 301, and changes nothing else" with scenarios {
+  operations: List<Text> = ["publish /301", "move /301 /room301", "publish /club", "retire /club"]
+  expect_export("export --temporary -", operations, [
+    `RedirectMatch 302 "^/301/?$" "/room301"`,
+    `RedirectMatch 410 "^/club/?$"`,
+  ])
+}
+
+test "export prints nothing if no address is old" with scenarios {
+  expect_export("export -", each([], ["publish /a", "retire /a", "publish /a"]), [])
+}
+
+test "export reads and refuses a history as rules does" with scenarios {
+  input = each("\nretire /a", renames + dated(["retire /a"]), renames + dated(["publish /a"]))
+  with_tool(() => {
+    expect run_command("export history") == run_command("export -", input: renames)
+    expect run_command("export missing") == run_command("rules missing")
+    expect run_command("export -", input: input) == run_command("rules -", input: input)
+  })
+}

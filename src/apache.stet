@@ -1,0 +1,31 @@
+// Spells an export's lines for Apache. It decodes a request's escapes once before it matches a
+// pattern, and it escapes a target itself.
+import ./address { Address }
+import ./export { Line }
+
+pub fn listing(lines: [Line], is_temporary: Bool) -> Text {
+  lines.map(line => directive(line, is_temporary)).join("")
+}
+
+fn directive(line: Line, is_temporary: Bool) -> Text {
+  pattern = "^{spell_pattern(line.address)}/?$"
+  target = line.target else return "RedirectMatch 410 \"{pattern}\"\n"
+  status = if is_temporary { 302 } else { 301 }
+  "RedirectMatch {status} \"{pattern}\" \"{spell_target(target)}\"\n"
+}
+
+fn spell_pattern(address: Address) -> Text {
+  bytes = Str(address).bytes.percent_decode() else panic("an address has no broken escape")
+  bytes.map(spell_pattern_byte).join("")
+}
+
+fn spell_pattern_byte(byte: u8) -> Text {
+  match byte {
+    'a'..='z' | 'A'..='Z' | '0'..='9' | '/' | '-' | '_' | '~' => "{Char(byte)}"
+    '.' => `\.`
+    else => `\x` + Int(byte).hex(2).upper_ascii()
+  }
+}
+
+// `%25` has to come last, or the `%20` that's left of `%2520` would turn into a space.
+fn spell_target(address: Address) -> Text { Str(address).replace("%20", " ").replace("%25", "%") }
