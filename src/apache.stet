@@ -2,6 +2,37 @@
 // pattern, and it escapes a target itself.
 import ./address { Address }
 import ./export { Line }
+import ./links { Links }
+
+pub table Hazard | message: Str {
+  escaped_slash  | "it holds %2F"
+  unsafe_target  | `an old address leads to it, and it holds $, \ or an escape other than %20 and %25`
+}
+
+pub data UnsafeAddresses { hazards: Map<Address, Hazard> }
+
+pub fn refuse_unsafe(links: Links) {
+  targets = Set.of(links.old_addresses().values())
+  var hazards = Map<Address, Hazard>()
+  for address, _ in links.owners {
+    if has_escaped_slash(address) {
+      hazards[address] = :escaped_slash
+    } else if targets.has(address) and is_unsafe_target(address) {
+      hazards[address] = :unsafe_target
+    }
+  }
+
+  if not hazards.is_empty() { fail UnsafeAddresses { hazards } }
+}
+
+// Once it's decoded, /a%2Fb can't be told from /a/b.
+fn has_escaped_slash(address: Address) -> Bool { Str(address).contains("%2F") }
+
+// Apache gives `$` and `\` meanings of their own, and would escape an escape again.
+fn is_unsafe_target(address: Address) -> Bool {
+  rest = Str(address).replace("%20", "").replace("%25", "")
+  rest.has('$') or rest.has('\\') or rest.has('%')
+}
 
 pub fn listing(lines: [Line], is_temporary: Bool) -> Text {
   lines.map(line => directive(line, is_temporary)).join("")

@@ -9,7 +9,7 @@ import cli
 import io
 import system
 import ./address { Address }
-import ./apache
+import ./apache { UnsafeAddresses }
 import ./export
 import ./history { Entry, InvalidLine }
 import ./replay { RefusedLine, Replay }
@@ -101,9 +101,19 @@ fn print_routes(entries: [Entry], texts: [Text]) -> u8 {
 }
 
 fn print_export(entries: [Entry], options: ExportOptions) -> u8 {
-  lines = export.lines(Replay.of(entries).links)
+  replay = Replay.of(entries)
+  apache.refuse_unsafe(replay.links)
+  lines = export.lines(replay.links)
   io.write_stdout(apache.listing(lines, options.temporary))
   0
+}
+
+fn report_unsafe(unsafe: UnsafeAddresses) -> u8 {
+  for address, hazard in unsafe.hazards {
+    Log.line("oldlinks: {system.unquoted_line("{address} can't be exported: {hazard.message}")}")
+  }
+
+  2
 }
 
 fn run(command: Command) -> u8 {
@@ -124,6 +134,7 @@ fn main() -> u8 {
       InvalidLine(e) => "line {e.line_number}: {e.problem.message}"
       NotAnAddress(e) => "{e.text}: {history.Problem.bad_address.message}"
       RefusedLine(e) => "line {e.line_number}: {e.reason}"
+      UnsafeAddresses(e) => return report_unsafe(e)
     }
 
     io.report(2, "oldlinks: {system.unquoted_line(message)}")

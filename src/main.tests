@@ -466,3 +466,27 @@ test "export reads and refuses a history as rules does" with scenarios {
     expect run_command("export -", input: input) == run_command("rules -", input: input)
   })
 }
+
+fn unsafe_target(address: Str) -> Text {
+  "oldlinks: {address} can't be exported: an old address leads to it, "
+    + "and it holds $, \\ or an escape other than %20 and %25\n"
+}
+
+test "export refuses an unsafe page that moved with its folder" with scenarios {
+  input = dated(["publish /fees", "publish /fees/eu", "publish /fees/us$", "move /fees /costs"])
+  with_tool(() => {
+    expect run_command("export -", input: input)
+      == CommandResult { exit_code: 2, stderr: unsafe_target("/costs/us$") }
+  })
+}
+
+test "export names each unsafe address once, and the other commands accept them" with scenarios {
+  input = dated(["publish /a", "move /a /b", `move /b /x\y`, "publish /c", "move /c /$%2f"])
+  stderr = unsafe_target(`/x\y`) + "oldlinks: /$%2F can't be exported: it holds %2F\n"
+  with_tool(() => {
+    expect run_command("export -", input: input) == CommandResult { exit_code: 2, stderr }
+    for command in ["check -", "rules -", "trace - /c"] {
+      expect run_command(command, input: input).exit_code == 0
+    }
+  })
+}
