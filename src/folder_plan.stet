@@ -7,12 +7,11 @@
 //
 // A mistake here could only cost extra rules, since Rules.covering mends whatever these get wrong.
 import ./address { Address }
+import ./choices { Choice, choice_for }
 import ./rules { Targets }
 
 // A rule costs one line, so it has to save at least two. On a tie, exact rules are plainer.
 const min_saving = 2
-
-type Choice = gone | rename(from: Address, to: Address)
 
 data Folder {
   votes: Map<Choice, Int> = Map(),
@@ -55,31 +54,6 @@ fn add_with_ancestors(edit folders: Map<Address, Folder>, address: Address) {
   while next is some(folder) and not folders.has(folder) {
     folders[folder] = Folder {}
     next = folder.parent()
-  }
-}
-
-// Drops the names that both addresses end with, so that pages that moved together vote alike.
-fn choice_for(address: Address, destination: Address?) -> Choice {
-  var from = address, to = destination else return :gone
-  while from.name() == to.name() and from.parent() is some(above) and to.parent() is some(target) {
-    from = above
-    to = target
-  }
-
-  :rename(from, to)
-}
-
-fn Choice.can_apply_above(self, folder: Address) -> Bool {
-  match self {
-    :gone => true
-    :rename(from, _) => from != folder
-  }
-}
-
-fn Choice.target(self, folder: Address) -> Address? {
-  match self {
-    :gone => none
-    :rename(from, to) => folder.moved(from, to)
   }
 }
 
