@@ -39,10 +39,11 @@ pub fn listing(lines: [Line], is_temporary: Bool) -> Text {
 }
 
 fn directive(line: Line, is_temporary: Bool) -> Text {
-  pattern = "^{spell_pattern(line.address)}/?$"
+  (ending, rest) = if line.is_folder { ("(/.*)?", "$1") } else { ("/?", "") }
+  pattern = "^{spell_pattern(line.address)}{ending}$"
   target = line.target else return "RedirectMatch 410 \"{pattern}\"\n"
   status = if is_temporary { 302 } else { 301 }
-  "RedirectMatch {status} \"{pattern}\" \"{spell_target(target)}\"\n"
+  "RedirectMatch {status} \"{pattern}\" \"{spell_target(target)}{rest}\"\n"
 }
 
 fn spell_pattern(address: Address) -> Text {

@@ -1,7 +1,7 @@
 // oldlinks check HISTORY
 // oldlinks rules HISTORY
 // oldlinks trace HISTORY ADDRESS...
-// oldlinks export [--temporary] HISTORY
+// oldlinks export [--exact] [--temporary] HISTORY
 //
 // Replays a history of changes to a web site, through the web office's Python module and through
 // the redirect upkeep that replaces its own.
@@ -25,6 +25,7 @@ type Command =
   | export(history: cli.FileOrDash, ExportOptions)  // print redirects that Apache can load
 
 data ExportOptions {
+  exact: Bool,      // give every old address an exact line, and use no folder lines
   temporary: Bool,  // write 302 for 301, for a trial
 }
 
@@ -103,7 +104,7 @@ fn print_routes(entries: [Entry], texts: [Text]) -> u8 {
 fn print_export(entries: [Entry], options: ExportOptions) -> u8 {
   replay = Replay.of(entries)
   apache.refuse_unsafe(replay.links)
-  lines = export.lines(replay.links)
+  lines = export.lines(replay.links, options.exact)
   io.write_stdout(apache.listing(lines, options.temporary))
   0
 }

@@ -474,8 +474,9 @@ fn unsafe_target(address: Str) -> Text {
 
 test "export refuses an unsafe page that moved with its folder" with scenarios {
   input = dated(["publish /fees", "publish /fees/eu", "publish /fees/us$", "move /fees /costs"])
+  command = each("export -", "export --exact -", "export --temporary -")
   with_tool(() => {
-    expect run_command("export -", input: input)
+    expect run_command(command, input: input)
       == CommandResult { exit_code: 2, stderr: unsafe_target("/costs/us$") }
   })
 }
@@ -489,4 +490,77 @@ test "export names each unsafe address once, and the other commands accept them"
       expect run_command(command, input: input).exit_code == 0
     }
   })
+}
+
+fn published(addresses: Str) -> List<Text> { addresses.words().map(address => "publish {address}") }
+
+test "export gives a folder one line, after those for pages that went another way" with scenarios {
+  operations = published("/botany /botany/staff /botany/courses /botany/garden /botany/herbarium")
+    + published("/biology /biology/staff")
+    + [
+      "move /botany /plants",
+      "move /plants/garden /garden",
+      "merge /plants /biology",
+      "retire /biology/herbarium",
+    ]
+  expect_export("export -", operations, [
+    `RedirectMatch 410 "^/biology/herbarium/?$"`,
+    `RedirectMatch 301 "^/botany/garden/?$" "/garden"`,
+    `RedirectMatch 410 "^/botany/herbarium/?$"`,
+    `RedirectMatch 301 "^/botany(/.*)?$" "/biology$1"`,
+    `RedirectMatch 301 "^/plants/garden/?$" "/garden"`,
+    `RedirectMatch 410 "^/plants/herbarium/?$"`,
+    `RedirectMatch 301 "^/plants(/.*)?$" "/biology$1"`,
+  ])
+}
+
+test "once an address is reused, its old children need their own lines" with scenarios {
+  operations = published("/cs /cs/apply /cs/news /cs/staff /cs/staff/list")
+    + ["move /cs /inf", "publish /cs reuse", "publish /cs/apply reuse"]
+  expect_export("export -", operations, [
+    `RedirectMatch 301 "^/cs/news/?$" "/inf/news"`,
+    `RedirectMatch 301 "^/cs/staff(/.*)?$" "/inf/staff$1"`,
+  ])
+}
+
+test "a folder that ends up below its first address gets no line that would loop" with scenarios {
+  operations = published("/a /a/x /a/y") + ["move /a /t", "publish /a reuse", "move /t /a/old"]
+  expect_export("export -", operations, [
+    `RedirectMatch 301 "^/a/x/?$" "/a/old/x"`,
+    `RedirectMatch 301 "^/a/y/?$" "/a/old/y"`,
+    `RedirectMatch 301 "^/t(/.*)?$" "/a/old$1"`,
+  ])
+}
+
+test "a retired page's address is gone even if the folder's new place has a namesake"
+    with scenarios {
+  operations =
+    published("/a-b /a-b/x /a /a/b") + ["retire /a/b", "move /a /z", "publish /z/b", "retire /a-b"]
+  expect_export("export -", operations, [
+    `RedirectMatch 410 "^/a/b/?$"`,
+    `RedirectMatch 301 "^/a/?$" "/z"`,
+    `RedirectMatch 410 "^/a-b(/.*)?$"`,
+  ])
+}
+
+test "an exact export has a line for every old address" with scenarios {
+  operations = published("/cs /cs/staff /cs/club") + ["move /cs /inf", "retire /inf/club"]
+  expect_export("export --exact --temporary -", operations, [
+    `RedirectMatch 410 "^/cs/club/?$"`,
+    `RedirectMatch 302 "^/cs/staff/?$" "/inf/staff"`,
+    `RedirectMatch 302 "^/cs/?$" "/inf"`,
+    `RedirectMatch 410 "^/inf/club/?$"`,
+  ])
+}
+
+test "an exact line lets the folder line above it answer for the addresses below it"
+    with scenarios {
+  operations = published("/a /a/m /a/m/x /a/m/y")
+    + ["move /a /b", "move /b/m /c", "publish /b/m reuse", "move /c/x /b/m/x", "move /c/y /b/m/y"]
+  expect_export("export -", operations, [
+    `RedirectMatch 301 "^/a/m/?$" "/c"`,
+    `RedirectMatch 301 "^/a(/.*)?$" "/b$1"`,
+    `RedirectMatch 301 "^/c/x/?$" "/b/m/x"`,
+    `RedirectMatch 301 "^/c/y/?$" "/b/m/y"`,
+  ])
 }

@@ -58,6 +58,12 @@ spec fn is_renamed(address: Address, folder: Address, rule: Address?, target: Ad
 fn target_by_folder(folders: Targets, address: Address) -> Address? {
   claim follows_deepest(folders, address, result)
 
+  folder = try nearest_folder(folders, address)
+  address.moved(folder, try folders[folder])
+}
+
+// Returns the deepest of the folders that holds this address or is it.
+pub fn nearest_folder(folders: Targets, address: Address) -> Address? {
   var folder = address
   while not folders.has(folder) {
     invariant every other, _ in folders { lies_in(address, other) == lies_in(folder, other) }
@@ -65,7 +71,7 @@ fn target_by_folder(folders: Targets, address: Address) -> Address? {
     folder = try folder.parent()
   }
 
-  address.moved(folder, try folders[folder])
+  folder
 }
 
 // Lists the rules in the order of their addresses, one on each line.
