@@ -1,4 +1,7 @@
+import ./apache
 import ./helpers { links_after }
+import ./model { Model, Name, Step, long_run, opening }
+import ./model_export { expected_export, serve }
 
 test "each old address gets a line, and a reused one gets none" {
   expect lines(links_after([["/a 1", "/b 2", "/c 3"], ["/d 1", "/b 4", "/e 2"]]), each(true, false))
@@ -12,4 +15,82 @@ test "lines are sorted name by name, on the one spelling, with an address after 
   pages = List.filled_by(sorted.size, at => "{sorted[at]} {at}")
   expect lines(links_after([pages.sorted(), []]), exact_only: true).map(line => "{line.address}")
     == sorted
+}
+
+// Puts each old address's page there for a moment, which is quicker than the Python module.
+fn links_of(model: Model) -> Links {
+  retired = model.live.size
+  earlier: List<List<Text>> = model.old_addresses().map(((path, now)) => {
+    ["{path} {model.live.find_where(page => page == now) else retired}"]
+  })
+
+  links_after(earlier + [List.filled_by(model.live.size, id => "{model.live[id]} {id}")])
+}
+
+fn expect_right_export(model: Model) {
+  links = links_of(model)
+  for exact_only in [false, true] {
+    listing = apache.listing(lines(links, exact_only), is_temporary: false)
+    expect_no_harm(listing, model)
+    expect listing == expected_export(model, exact_only)
+  }
+}
+
+fn expect_no_harm(listing: Str, model: Model) {
+  for path, now in model.leads_to {
+    for request in ["{path}", "{path}/"] {
+      match serve(listing, request) {
+        :no_match => expect now == path
+        :gone => expect now is none
+        :redirect(target) => expect now != path and now == target.trim_suffix("/")
+      }
+    }
+
+    for name in Name.all { expect_end(listing, "{path}/{name.name}/typo") }
+  }
+}
+
+// Each redirect has to use up at least one of the request's names.
+fn expect_end(listing: Str, start: Text) {
+  var request = copy start, hops = 0
+  while serve(listing, request) is :redirect(target) {
+    request = target
+    hops += 1
+    expect hops <= start.count("/")
+  }
+}
+
+fn model_after(steps: [Step]) -> Model {
+  var model = Model {}
+  for step in steps {
+    _ = model.apply(step)
+    _ = model.settle()
+  }
+
+  model
+}
+
+test "an export has the model's lines, and a server answers rightly by them" (steps: List<Step>) {
+  expect_right_export(model_after(opening + steps))
+}
+
+test "that holds after a long history too" (seed: u32) {
+  expect_right_export(model_after(long_run(seed)))
+}
+
+test "and for each way that six nested pages can be retired or follow one of two renames" {
+  places: List<Text> = ["", "/x", "/x/y", "/x/y/z", "/x/y/w", "/v"]
+  live = places.map(place => "/b{place}") + places.map(place => "/c{place}")
+  for number in 0..3.pow(places.size) {
+    var model = Model { live, leads_to: Map.of(live, page => (page, some(page))) }
+    for at, place in places {
+      model.leads_to["/a{place}"] = match number / 3.pow(at) % 3 {
+        0 => none
+        1 => "/b{place}"
+        else => "/c{place}"
+      }
+    }
+
+    expect_right_export(model)
+  }
 }

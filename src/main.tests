@@ -3,6 +3,7 @@ import random
 import server/scenarios { CommandResult, run_command, start_command }
 import ./helpers { dated }
 import ./model { Model, Seed, Step, long_run, opening }
+import ./model_export { expected_export }
 import ./model_report { ModelReport, new_route, old_route, with_findings_sorted }
 
 const renames = dated(["publish /a", "move /a /b", "move /b /c"])
@@ -339,6 +340,8 @@ fn expect_model_output(steps: [Step], marks_reuse: Bool) {
   routes = paths.map(path => "old: {old_route(model, path)}\nnew: {new_route(model, path)}\n")
   expect run_command("trace - {paths.join(" ")}", input: dated(lines))
     == CommandResult { stdout: routes.join("") }
+  expect run_command("export -", input: dated(lines))
+    == CommandResult { stdout: expected_export(model, exact_only: false) }
 }
 
 fn expect_check(lines: [Text], exit_code: u8, stdout: Str) {
@@ -347,7 +350,7 @@ fn expect_check(lines: [Text], exit_code: u8, stdout: Str) {
   expect result.exit_code == exit_code
 }
 
-test "check and trace print what the model does" (steps: List<Step>) with scenarios {
+test "check, trace and export print what the model does" (steps: List<Step>) with scenarios {
   with_tool(() => expect_model_output(opening + steps, marks_reuse: true))
 }
 
@@ -404,7 +407,7 @@ test "respelling the addresses changes no command's answer" (steps: List<Step>, 
   }
 
   with_tool(() => {
-    for command in ["check -", "rules -", "trace - {model.leads_to.keys().join(" ")}"] {
+    for command in ["check -", "rules -", "export -", "trace - {model.leads_to.keys().join(" ")}"] {
       input = dated(lines.map(line => respelled(line, edit rng)))
       expect run_command(respelled(command, edit rng), input: input)
         == run_command(command, input: dated(lines))
