@@ -1,14 +1,16 @@
 #!/usr/bin/env python3
 """Runs the built program, $PROGRAM, on decades of a large site, and on a very deep one.
 
-The printed rules are read back and tried here, as a web server would use them. To time a larger site,
-pass its number of departments.
+The printed rules and exports are read back and tried here, as a web server would use them. To time a
+larger site, pass its number of departments.
 """
 import os
 import random
+import re
 import subprocess
 import sys
 import time
+from urllib.parse import unquote_to_bytes
 
 
 def is_within(path, folder):
@@ -73,10 +75,21 @@ def deep(levels):
     return history
 
 
-def run(command, history, exit_code, *addresses):
+def odd_names():
+    """Has a name with each byte that can be exported, beside a live one that a loose pattern would match."""
+    history = History()
+    history.publish("/n-n")
+    for byte in sorted(set(range(256)) - set(b"/-")):
+        history.publish(f"/n%{byte:02X}n")
+        history.publish(f"/n%{byte:02X}n/é%20%2541")
+        history.relocate("move", f"/n%{byte:02X}n", f"/r&d%20(é+%2520){byte}")
+    return history
+
+
+def run(command, history, exit_code, *arguments):
     started = time.monotonic()
     result = subprocess.run(
-        [os.environ["PROGRAM"], command, "-", *addresses],
+        [os.environ["PROGRAM"], command, "-", *arguments],
         input="".join(history.lines), capture_output=True, text=True,
     )
     assert (result.returncode, result.stderr) == (exit_code, ""), (result.returncode, result.stderr)
@@ -92,6 +105,37 @@ def follow(rules, path):
         folder = folder.rpartition("/")[0]
     target = rules.get(f"{folder}/*")
     return target and target.removesuffix("/*") + path[len(folder):]
+
+
+def read_export(listing):
+    lines = []
+    for line in listing.encode().splitlines():
+        status, pattern, target = re.fullmatch(rb'RedirectMatch (\d+) "(.+?)"(?: "(.+)")?', line).groups()
+        lines.append((re.compile(pattern, re.DOTALL), int(status), target))
+    return lines
+
+
+def serve(lines, path):
+    """Obeys the first line that matches. The target is returned before it's escaped."""
+    request = unquote_to_bytes(path)
+    for pattern, status, target in lines:
+        if found := pattern.search(request):
+            return status, target and re.sub(rb"\$1", lambda _: found[1] or b"", target)
+    return None
+
+
+def check_export(history, *options):
+    lines = read_export(run("export", history, 0, *options))
+    for path, now in history.leads_to.items():
+        for slash in ["", "/"]:
+            if now == path:
+                answers = [None]
+            elif now is None:
+                answers = [(410, None)]
+            else:  # A folder line keeps the slash, and an exact line drops it.
+                answers = [(301, unquote_to_bytes(now + slash)), (301, unquote_to_bytes(now))]
+            assert serve(lines, path + slash) in answers, (path + slash, now)
+    print(f"{len(lines)} lines exported")
 
 
 def check(history, exit_code):
@@ -114,6 +158,10 @@ def check(history, exit_code):
     assert sorted(reused) == sorted(history.reused), set(reused) ^ set(history.reused)
     print(f"{len(reused)} addresses reused")
 
+    check_export(history)
+    check_export(history, "--exact")
+
 
 check(university(int(sys.argv[1]) if sys.argv[1:] else 40), exit_code=1)
 check(deep(300), exit_code=0)
+check_export(odd_names())
