@@ -17,6 +17,12 @@ test "lines are sorted name by name, on the one spelling, with an address after 
     == sorted
 }
 
+test "no folder line hides a live page, even one that's left below an old address" {
+  links = links_after([["/a 1", "/a/x 2", "/a/x/y 3"], ["/b 1", "/b/x 2", "/a/x/y 3"]])
+  expect lines(links, exact_only: false)
+    == [Line { address: "/a/x", target: "/b/x" }, Line { address: "/a", target: "/b" }]
+}
+
 // Puts each old address's page there for a moment, which is quicker than the Python module.
 fn links_of(model: Model) -> Links {
   retired = model.live.size

@@ -136,6 +136,8 @@ fn destinations(owners: Map<Address, PageId>, tree: Tree) -> Targets {
     tree.ids.has(address) or (result.has(address) and result[address] == tree.addresses.get(id))
   }
 
+  claim every address, _ in result { owners.has(address) and not tree.ids.has(address) }
+
   var found = Map<Address, Address?>()
   for address, id in owners {
     if not tree.is_live(address) { found[address] = tree.addresses.get(id) }

@@ -64,6 +64,11 @@ fn target_by_folder(folders: Targets, address: Address) -> Address? {
 
 // Returns the deepest of the folders that holds this address or is it.
 pub fn nearest_folder(folders: Targets, address: Address) -> Address? {
+  claim match result {
+    some(nearest) => folders.has(nearest) and is_deepest(folders, nearest, address)
+    none => every other, _ in folders { not lies_in(address, other) }
+  }
+
   var folder = address
   while not folders.has(folder) {
     invariant every other, _ in folders { lies_in(address, other) == lies_in(folder, other) }
