@@ -1,9 +1,11 @@
 // Redirects for a server that obeys the first line that matches, and checks nothing else. It
 // doesn't look for a live page first, so only old addresses get lines.
+part export_proofs
+
 import ./address { Address, lies_in }
 import ./export_plan
 import ./links { Links }
-import ./rules { Targets }
+import ./rules { Targets, is_deepest, is_renamed }
 import ./tree { Tree }
 
 pub data Line {
@@ -14,6 +16,16 @@ pub data Line {
 
 spec fn matches(line: Line, request: Address) -> Bool {
   if line.is_folder { lies_in(request, line.address) } else { request == line.address }
+}
+
+spec fn sends(line: Line, request: Address, target: Address?) -> Bool {
+  matches(line, request) and is_renamed(request, line.address, line.target, target)
+}
+
+// The first line that matches a request redirects it to `target`, or says that it's gone if that's
+// none.
+spec fn answers(lines: [Line], request: Address, target: Address?) -> Bool {
+  lines.find_where(line => matches(line, request)) is some(at) and sends(lines[at], request, target)
 }
 
 pub fn lines(links: Links, exact_only: Bool) -> List<Line> {
@@ -31,14 +43,20 @@ pub fn lines(links: Links, exact_only: Bool) -> List<Line> {
     every line in result { not matches(line, page) }
   }
 
+  // Every old address gets its right answer in one step.
+  claim every address, id in links.owners {
+    links.tree.ids.has(address) or answers(result, address, links.tree.addresses.get(id))
+  }
+
   old_addresses = links.old_addresses()
   var folders: Targets = if exact_only { Map() } else { export_plan.plan(old_addresses) }
   spare_live_pages(edit folders, links.tree)
-  covering(old_addresses, folders).sorted_by(line => sort_key(line.address))
-}
+  unsorted = covering(old_addresses, folders)
+  prove every address, target in old_addresses { nearest_sends(unsorted, address, target) } by {
+    nearest_is_right(unsorted, old_addresses, folders, address)
+  }
 
-spec fn is_part_of(part: Targets, whole: Targets) -> Bool {
-  every address, target in part { whole.has(address) and whole[address] == target }
+  in_order(unsorted)
 }
 
 // The Python module never leaves a live page below an old address, but nothing is proved about it.
@@ -56,14 +74,17 @@ fn spare_live_pages(edit folders: Targets, tree: Tree) {
 // Returns a line for each of the folders, and an exact one for each old address that they get
 // wrong.
 fn covering(old_addresses: Targets, folders: Targets) -> List<Line> {
-  claim every line in result {
-    old_addresses.has(line.address)
-      and line.target == old_addresses[line.address]
-      and line.is_folder == folders.has(line.address)
-  }
+  claim has_needed_lines(result, old_addresses, folders)
 
   var found = List<Line>()
   for address, target in old_addresses {
+    invariant every line in found { is_needed(line, old_addresses, folders) }
+    invariant every done, to in old_addresses {
+      if not _rest.has(done) and (folders.has(done) or not inherits(folders, done, to)) {
+        found.has(Line { address: done, target: to, is_folder: folders.has(done) })
+      }
+    }
+
     is_folder = folders.has(address)
     if is_folder or not is_answered(folders, address, target) {
       found.push(Line { address, target, is_folder })
@@ -74,12 +95,32 @@ fn covering(old_addresses: Targets, folders: Targets) -> List<Line> {
 }
 
 fn is_answered(folders: Targets, address: Address, target: Address?) -> Bool {
+  claim result == inherits(folders, address, target)
+
   folder = rules.nearest_folder(folders, address) else return false
   target == folders[folder].map(to => address.moved(folder, to))
 }
 
+fn in_order(lines: [Line]) -> List<Line> {
+  claim is_permutation(result, lines)
+  claim every request: Address {
+    every target: Address? {
+      if nearest_sends(lines, request, target) { answers(result, request, target) }
+    }
+  }
+
+  sorted = lines.sorted_by(line => sort_key(line.address))
+  prove every i in 0..sorted.size {
+    every j in 0..i { not is_below(sorted[i].address, sorted[j].address) }
+  } by {
+    sorts_first(sorted[i].address, sorted[j].address)
+  }
+
+  sorted
+}
+
 // Compares name by name, but puts an address after all that are below it: /a/b, /a, /a-b. So a
-// slash comes first, then the end of an address, and then any byte of a name.
-fn sort_key(address: Address) -> List<Int> {
-  Str(address).bytes.map(byte => if byte == '/' { -2 } else { Int(byte) }) + [-1]
+// slash comes first, and then the end of an address. No name holds a byte as low as those two.
+fn sort_key(address: Address) -> List<u8> {
+  Str(address).bytes.map(byte => if byte == '/' { 0 } else { byte }) + [1]
 }

@@ -42,13 +42,18 @@ spec fn follows_deepest(folders: Targets, address: Address, target: Address?) ->
     }
 }
 
-spec fn is_deepest(folders: Targets, folder: Address, address: Address) -> Bool {
+pub spec fn is_deepest(folders: Targets, folder: Address, address: Address) -> Bool {
   lies_in(address, folder) and every other, _ in folders {
     if lies_in(address, other) { lies_in(folder, other) }
   }
 }
 
-spec fn is_renamed(address: Address, folder: Address, rule: Address?, target: Address?) -> Bool {
+pub spec fn is_renamed(
+  address: Address,
+  folder: Address,
+  rule: Address?,
+  target: Address?,
+) -> Bool {
   match rule {
     some(to) => target is some(now) and is_moved(address, folder, to, now)
     none => target is none
