@@ -28,6 +28,26 @@ spec fn answers(lines: [Line], request: Address, target: Address?) -> Bool {
   lines.find_where(line => matches(line, request)) is some(at) and sends(lines[at], request, target)
 }
 
+// How many bytes of a request come after the address of a line that matches it.
+spec fn rest_size(line: Line, request: Address) -> Int {
+  Str(request).size - Str(line.address).size
+}
+
+// If one line redirects a request to another, less of it is left over each time.
+spec fn never_loops(lines: [Line]) -> Bool {
+  every first in lines {
+    every second in lines {
+      every request: Address {
+        every next: Address {
+          if sends(first, request, next) and matches(second, next) {
+            0 <= rest_size(second, next) < rest_size(first, request)
+          }
+        }
+      }
+    }
+  }
+}
+
 pub fn lines(links: Links, exact_only: Bool) -> List<Line> {
   // Only an old address gets a line, which gives its own right answer.
   claim every line in result {
@@ -48,6 +68,9 @@ pub fn lines(links: Links, exact_only: Bool) -> List<Line> {
     links.tree.ids.has(address) or answers(result, address, links.tree.addresses.get(id))
   }
 
+  // No request is redirected for ever, even for an address that was never published.
+  claim never_loops(result)
+
   old_addresses = links.old_addresses()
   var folders: Targets = if exact_only { Map() } else { export_plan.plan(old_addresses) }
   spare_live_pages(edit folders, links.tree)
@@ -56,7 +79,10 @@ pub fn lines(links: Links, exact_only: Bool) -> List<Line> {
     nearest_is_right(unsorted, old_addresses, folders, address)
   }
 
-  in_order(unsorted)
+  sorted = in_order(unsorted)
+  prove every line in sorted { is_needed(line, old_addresses, folders) }
+  proof live_targets_end_loops(sorted, links.tree)
+  sorted
 }
 
 // The Python module never leaves a live page below an old address, but nothing is proved about it.

@@ -20,6 +20,10 @@ data Folder {
 }
 
 pub fn plan(old_addresses: Targets) -> Targets {
+  claim every address, target in result {
+    old_addresses.has(address) and old_addresses[address] == target
+  }
+
   var folders = Map<Address, Folder>()
   for address, target in old_addresses {
     folders[address] = Folder { own: choice_for(address, target) }

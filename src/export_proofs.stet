@@ -82,3 +82,17 @@ proof fn sorts_first(address: Address, folder: Address) {
     less_past(sort_key(address), sort_key(folder), Str(folder).size)
   }
 }
+
+// A redirect lands in a live page's folder. No line matches that page, so the next line has to be
+// for an address below it.
+proof fn live_targets_end_loops(lines: [Line], tree: Tree) {
+  require every line in lines {
+    if line.target is some(page) { tree.ids.has(page) }
+  }
+
+  require every page, _ in tree.ids {
+    every line in lines { not matches(line, page) }
+  }
+
+  claim never_loops(lines)
+}

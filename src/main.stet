@@ -102,6 +102,10 @@ fn print_routes(entries: [Entry], texts: [Text]) -> u8 {
 }
 
 fn print_export(entries: [Entry], options: ExportOptions) -> u8 {
+  // Nothing is printed until the addresses have been found safe.
+  claim never uses Stdout except [io.write_stdout]
+  claim before io.write_stdout(_) { apache.refuse_unsafe returned _ }
+
   replay = Replay.of(entries)
   apache.refuse_unsafe(replay.links)
   lines = export.lines(replay.links, options.exact)
