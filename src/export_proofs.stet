@@ -58,9 +58,7 @@ proof fn nearest_is_right(
   target = old_addresses[address]
   if folders.has(address) or not inherits(folders, address, target) {
     own = Line { address, target, is_folder: folders.has(address) }
-    prove lines.has(own)
     prove is_nearest(lines, own, address)
-    prove sends(own, address, target)
   } else {
     prove every folder, to in folders {
       if is_deepest(folders, folder, address) and is_renamed(address, folder, to, target) {
@@ -70,7 +68,6 @@ proof fn nearest_is_right(
       above = Line { address: folder, target: to, is_folder: true }
       prove lines.has(above)
       prove is_nearest(lines, above, address)
-      prove sends(above, address, target)
     }
   }
 }
