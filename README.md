@@ -27,10 +27,11 @@ A move, a merge or a retirement includes the pages below. A line has to end with
 page at an address that still leads to another one. Without that word it's refused, with a list of the
 addresses that it would take.
 
-Each address has one spelling, which all output and the Python module use. In a history or after
-`trace`, escapes are read as the UTF-8 characters that they spell, so /%c3%a9tudes is /études. Those for
-`%`, for a character that a name can't hold or for an invalid byte stay, in capitals: `%25`, `%20`,
-`%2F`, `%E9`. An address is refused if a `%` lacks its two hex digits, or a name comes out as `.` or `..`.
+Each address has one spelling, which the Python module and all output but an export's lines use. In a
+history or after `trace`, escapes are read as the UTF-8 characters that they spell, so /%c3%a9tudes is
+/études. Those for `%`, for a character that a name can't hold or for an invalid byte stay, in capitals:
+`%25`, `%20`, `%2F`, `%E9`. An address is refused if a `%` lacks its two hex digits, or a name comes out
+as `.` or `..`.
 There are two limits. Letter case matters, so /CS isn't /cs. And a letter with a combining accent differs
 from the single character, so /e%CC%81 isn't /%C3%A9, though they look alike when printed.
 
@@ -55,7 +56,7 @@ deepest folder. `/botany/*` includes /botany itself, and `gone` stops a wider ru
 
 A server that uses these rules has to look for a live page first, and redirect only if the target is
 live. Otherwise a rule such as `/a/* -> /a/old/*` hides live pages, and sends a mistyped address on
-for ever.
+for ever. Apache does neither, so don't retype them for it. Use `export`.
 
 **`trace`** shows where some addresses lead at the end.
 
@@ -63,10 +64,34 @@ for ever.
     old: /botany/staff -> /plants/staff -> /biology/staff "Zoology staff"
     new: /botany/staff -> /biology/staff "Zoology staff"
 
+**`export [--exact] [--temporary]`** prints redirects that Apache can load. An old address is one that
+was published and isn't live at the end. It's sent to where its page is now, or gets 410 if that page was
+retired. Apache obeys the first line that matches, so keep them in order.
+
+    $ out/oldlinks export examples/university.history | head -5
+    RedirectMatch 410 "^/antiquity/?$"
+    RedirectMatch 410 "^/biology/herbarium/?$"
+    RedirectMatch 301 "^/botany/garden/?$" "/garden"
+    RedirectMatch 410 "^/botany/herbarium/?$"
+    RedirectMatch 301 "^/botany(/.*)?$" "/biology$1"
+
+- **Make the export again after every operation.** A stale line can hide a new page, or lead to one that
+  has gone.
+- **It hasn't been tried on a real Apache,** only on models of one. For a trial, use `--temporary`, which
+  writes 302 for 301, since browsers remember a 301. It leaves 410 alone.
+- A folder line, like the last one above, also catches addresses that were never published. That carries
+  unlisted files along, but may send a mistyped address to no page. `--exact` avoids that, by giving every
+  old address an exact line.
+- Two kinds of address can't be exported safely: any ever published that holds `%2F`, and a live one that
+  an old address leads to and that holds `$`, `\` or an escape other than `%20` and `%25`. If there are
+  any, `export` prints no lines, names them all on standard error and exits with 2. So replace the file
+  that Apache loads only after an export has succeeded.
+
 Each exits with 2 if the history can't be read, an operation is refused or the output can't be written.
 The time grows with operations times addresses. `check` takes about 5 seconds for 1,000 operations and
 3,000 addresses, and a minute for 3,900 and 12,000. For a site of 20,000 pages it takes 6 minutes, and
-`rules` takes 2. If every address keeps an escape such as `%20`, allow about twice as long.
+`rules` takes 2. If every address keeps an escape such as `%20`, allow about twice as long. `export`
+takes about as long as `rules`.
 
 ## What's proved
 
@@ -91,6 +116,12 @@ operations, after it has been read.
   next operation. It prints nothing for an operation that takes no address and changes no finding.
 - If `check` reaches the end of a history, its result is 0 if nothing was ever found, and 1 otherwise.
   The record that it keeps for the summary holds just what was found.
+- In an export, only an old address gets a line, which gives its own right answer. No live page matches
+  any line, and the first line that matches an old address gives its right answer in one step.
+- An export redirects no address for ever, even one that was never published.
+
+Those last two are about the lines before they're spelled for Apache, and about requests for a valid
+address with no slash at its end.
 
 **Checked after every operation:** the pages that the Python module lists have to be just those that
 the operation should leave, with their numbers, or the replay stops at that line. The proofs of where
@@ -101,7 +132,7 @@ invalid address or lists a page twice, the program ends with a panic and exits w
 Python module. From that it's proved that a printed address reads back as itself.
 
 **Checked on every request:** a whole-folder rule also matches addresses that were never published, and
-redirects one only if its target is live. The printed rules don't include that check.
+redirects one only if its target is live. Neither the printed rules nor an export includes that check.
 
 **Only tested:**
 
@@ -112,8 +143,13 @@ redirects one only if its target is live. The printed rules don't include that c
 - That `check`'s steps all work on the same replay, and that its result becomes the exit code.
 - The headings and routes in a report, counting the summary, and all that `rules` and `trace` print.
 - That the table is as short as it can be.
+- How an export is spelled and printed under each option, and that a slash at the end of a request gets
+  the same answer.
+- Which addresses `export` refuses, which get a folder line or none, and the order of lines that can't
+  match the same request.
 
 Generated histories are compared with a plain model, including what `check` and `trace` print and their
 exit codes. They're also respelled with escapes, which mustn't change any command's answer. Their tables
-are compared with a search for the shortest. test/large.py reads the printed rules back, and tries them
-on a large site.
+are compared with a search for the shortest. Their exports are compared with a search too, and tried on a
+model of a server. test/large.py reads the printed rules and exports back, and tries them on a large site,
+with Python's regular expressions in place of Apache's.
