@@ -1,10 +1,10 @@
 # Notes
 
 ## Open questions about the spec
-- Should `export` also refuse an address that holds `%00` or `%0A`? It exports both, since the ticket names
-  just two unsafe kinds. As far as we know, Apache turns away a request with `%00` before it tries any line,
-  and takes a line feed as an ordinary byte only with `RegexDefaultOptions DOTALL DOLLAR_ENDONLY`, which
-  is the default in recent versions. Without that, the line for /a would match a live /a%0A.
+- May `--forget-before` leave out a 410 line that's below a folder line that redirects? Its ticket says
+  to, but the line is kept, since rules 2 and 4 outrank a ticket. Without its own line, the retired
+  /botany/herbarium would be sent on to /biology/herbarium, where there's no page or some other one. If
+  rule 2 made an exception for forgotten addresses, the lines that only prevent the first could go.
 
 ## Rules that must always hold
 1. A live page always wins over a redirect from the same address.
@@ -20,7 +20,8 @@
    reused.
 8. On a server that only obeys the first matching line of an export, no live page matches any line, and
    every old address gets its right answer in one step, with or without a slash at its end. That's a
-   redirect to where its page is now, or 410 if the page was retired.
+   redirect to where its page is now, or 410 if the page was retired. With `--forget-before DATE`, an
+   address whose page was retired before DATE may match no line instead, but it's never redirected.
 9. On that server no request is redirected for ever, even for an address that was never published.
 
 ## Other rules
@@ -64,3 +65,8 @@
   spelling, but with a space for `%20` and `%` for `%25`.
 - `export` refuses an unsafe address under any options, and one with `%2F` even if no address is old. It
   names each once, on a line of its own, in the order in which they were first published.
+- `--forget-before` only leaves lines out, and never respells or reorders the rest. A 410 line goes if
+  every old address that it's the first to match is forgotten, and no folder line above it redirects.
+- An address is forgotten if the last page that it held was retired before DATE. That page's date is that
+  of the `retire` that removed it or its survivor, alone or with a page above.
+- A forgotten address is refused as unsafe like any other. A bad DATE is refused before the history is read.
