@@ -86,6 +86,11 @@ retired. Apache obeys the first line that matches, so keep them in order.
   an old address leads to and that holds `$`, `\` or an escape other than `%20` and `%25`. If there are
   any, `export` prints no lines, names them all on standard error and exits with 2. So replace the file
   that Apache loads only after an export has succeeded.
+- Only editing the history clears a `%2F` refusal. Moving or retiring the page doesn't.
+- Addresses with `%00` or `%0A` are exported, but may not work. As far as we know, Apache turns away a
+  request with `%00` before it tries any line, and takes a line feed as an ordinary byte only with
+  `RegexDefaultOptions DOTALL DOLLAR_ENDONLY`, which is the default in recent versions. Without that, the
+  line for /a would match a live /a%0A.
 
 Each exits with 2 if the history can't be read, an operation is refused or the output can't be written.
 The time grows with operations times addresses. `check` takes about 5 seconds for 1,000 operations and
