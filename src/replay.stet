@@ -1,13 +1,18 @@
 // Applies a history's operations to the Python module's tree, with the new upkeep following along.
+import time
 import ./address { lies_in }
 import ./audit { Findings }
 import ./history { Entry }
 import ./links { AddressesInUse, Links, Taken }
-import ./old_site { Refused, Site }
+import ./old_site { PageId, Refused, Site }
 import ./outcome { takes }
 import ./tree { Tree }
 
-pub type Replay { pub readonly site: Site, pub readonly links: Links }
+pub type Replay {
+  pub readonly site: Site,
+  pub readonly links: Links,
+  pub readonly retired_on: Map<PageId, time.Date> = Map(),
+}
 
 pub data RefusedLine { line_number: Int, reason: Text }
 
@@ -82,7 +87,10 @@ pub fn Replay.apply(edit self, entry: Entry) -> Taken {
     @site.apply(entry.operation)
     tree = Tree.of(@site.pages())
     if not outcome.is_right(@links, entry.operation, tree) { fail WrongTree {} }
-    @links.update(tree, entry.may_reuse)
+    retired = if entry.operation is :retire(folder) { @links.tree.pages_within(folder) } else { [] }
+    taken = @links.update(tree, entry.may_reuse)
+    for id in retired { @retired_on[id] = entry.date }
+    taken
   } catch failure {
     reason = match failure {
       Refused(refused) => refused.reason
@@ -99,6 +107,10 @@ fn reuse_advice(in_use: AddressesInUse) -> Text {
   sentences = in_use.leads_to.map((address, now) => "{address} still leads to the page at {now}. ")
   pronoun = if sentences.size == 1 { "it" } else { "them all" }
   "{sentences.join("")}To take {pronoun} over, end the line with reuse"
+}
+
+pub fn Replay.retired_before(self, date: time.Date) -> Set<PageId> {
+  Set.of(@retired_on.filter_map((id, retired) => if retired < date { id } else { none }))
 }
 
 // Tries every address ever published against both sets of redirects.

@@ -86,3 +86,27 @@ test "a page that the Python module loses or renumbers in a move doesn't pass as
     reason: "the Python module's pages aren't the ones that this operation should leave",
   }
 }
+
+// The addresses whose pages were retired before a date.
+fn addresses_retired_before(date: Str, input: Str) -> Text {
+  replay = Replay.of(history.parse(input))
+  pages = replay.retired_before(time.Date.read(date) else panic("a date"))
+  replay.links.owners.filter((_, id) => pages.has(id)).map((address, _) => "{address}").join(" ")
+}
+
+test "a page is dated by the retire that removes it, and a merged one by its survivor's" {
+  input = """
+    2010-01-01 publish /bio "Bio"
+    2010-01-01 publish /bio/early "Early"
+    2010-01-01 publish /bio/late "Late"
+    2010-01-01 publish /biology "Biology"
+    2010-01-01 publish /merged "Merged"
+    2011-01-01 merge /merged /bio/late
+    2012-06-30 retire /bio/early
+    2013-12-31 retire /bio
+    """
+  expect addresses_retired_before(each("0001-01-01", "2012-05-31", "2012-06-30"), input) == ""
+  expect addresses_retired_before(each("2012-07-01", "2013-12-31"), input) == "/bio/early"
+  expect addresses_retired_before(each("2014-01-01", "9999-12-31"), input)
+    == "/bio /bio/early /bio/late /merged"
+}

@@ -58,3 +58,8 @@ fn Tree.add_absorbed(edit self, address: Address, absorbed: [PageId]) {
 }
 
 pub fn Tree.is_live(self, address: Address) -> Bool { @ids.has(address) }
+
+// Returns the pages at an address or below it, with all that were merged into them.
+pub fn Tree.pages_within(self, folder: Address) -> List<PageId> {
+  @addresses.filter_map((id, address) => if address.is_within(folder) { id } else { none })
+}
