@@ -5,6 +5,7 @@ part export_proofs
 import ./address { Address, lies_in }
 import ./export_plan
 import ./links { Links }
+import ./old_site { PageId }
 import ./rules { Targets, is_deepest, is_renamed }
 import ./tree { Tree }
 
@@ -28,6 +29,10 @@ spec fn answers(lines: [Line], request: Address, target: Address?) -> Bool {
   lines.find_where(line => matches(line, request)) is some(at) and sends(lines[at], request, target)
 }
 
+spec fn is_unmatched(lines: [Line], request: Address) -> Bool {
+  every line in lines { not matches(line, request) }
+}
+
 // How many bytes of a request come after the address of a line that matches it.
 spec fn rest_size(line: Line, request: Address) -> Int {
   Str(request).size - Str(line.address).size
@@ -48,7 +53,8 @@ spec fn never_loops(lines: [Line]) -> Bool {
   }
 }
 
-pub fn lines(links: Links, exact_only: Bool) -> List<Line> {
+// `forgotten` holds the retired pages whose addresses no longer need a 410.
+pub fn lines(links: Links, exact_only: Bool, forgotten: Set<PageId> = Set()) -> List<Line> {
   // Only an old address gets a line, which gives its own right answer.
   claim every line in result {
     not links.tree.ids.has(line.address)
@@ -63,9 +69,11 @@ pub fn lines(links: Links, exact_only: Bool) -> List<Line> {
     every line in result { not matches(line, page) }
   }
 
-  // Every old address gets its right answer in one step.
+  // Every old address gets its right answer in one step, though a forgotten one may match no line.
   claim every address, id in links.owners {
-    links.tree.ids.has(address) or answers(result, address, links.tree.addresses.get(id))
+    links.tree.ids.has(address)
+      or answers(result, address, links.tree.addresses.get(id))
+      or (forgotten.has(id) and not links.tree.addresses.has(id) and is_unmatched(result, address))
   }
 
   // No request is redirected for ever, even for an address that was never published.
@@ -79,7 +87,7 @@ pub fn lines(links: Links, exact_only: Bool) -> List<Line> {
     nearest_is_right(unsorted, old_addresses, folders, address)
   }
 
-  sorted = in_order(unsorted)
+  sorted = in_order(without_forgotten(unsorted, folders, links, forgotten))
   prove every line in sorted { is_needed(line, old_addresses, folders) }
   proof live_targets_end_loops(sorted, links.tree)
   sorted
@@ -125,6 +133,35 @@ fn is_answered(folders: Targets, address: Address, target: Address?) -> Bool {
 
   folder = rules.nearest_folder(folders, address) else return false
   target == folders[folder].map(to => address.moved(folder, to))
+}
+
+// Leaves out each 410 line that answers only forgotten pages' addresses. But one that's below a
+// redirecting folder line stays, or that would send its addresses to the wrong page or to none.
+fn without_forgotten(
+  lines: [Line],
+  folders: Targets,
+  links: Links,
+  forgotten: Set<PageId>,
+) -> List<Line> {
+  if forgotten.is_empty() { return copy lines }
+
+  with_lines = Set.of(lines.map(line => line.address))
+  var in_use = Set<Address>()
+  for address, id in links.owners {
+    if links.tree.addresses.has(id) or forgotten.has(id) { continue }
+    if with_lines.has(address) {
+      in_use.add(address)
+    } else if rules.nearest_folder(folders, address) is some(folder) {
+      in_use.add(folder)
+    }
+  }
+
+  redirecting = folders.filter((_, target) => target is not none)
+  lines.filter(line => {
+    line.target is not none
+      or in_use.has(line.address)
+      or rules.nearest_folder(redirecting, line.address) is not none
+  })
 }
 
 fn in_order(lines: [Line]) -> List<Line> {

@@ -23,6 +23,30 @@ test "no folder line hides a live page, even one that's left below an old addres
     == [Line { address: "/a/x", target: "/b/x" }, Line { address: "/a", target: "/b" }]
 }
 
+fn forgetting(links: Links, ids: [Int]) -> List<Line> {
+  lines(links, exact_only: false, forgotten: Set.of(ids.map(id => PageId(id))))
+}
+
+test "a 410 folder line goes only when all the addresses that it answers are forgotten" {
+  links = links_after([["/a 1", "/a/x 2", "/a/x/y 3"], []])
+  expect forgetting(links, each([1, 2], [1, 3], [2, 3]))
+    == [Line { address: "/a", target: none, is_folder: true }]
+  expect forgetting(links, [1, 2, 3]).is_empty()
+}
+
+test "a 410 line stays below a redirecting folder line, and doesn't keep one that's above both" {
+  links = links_after([
+    ["/a 1", "/a/m 2", "/a/m/x 3", "/a/m/y 4", "/a/z 5", "/a/m/w 6"],
+    ["/m 2", "/m/x 3", "/m/w 6"],
+  ])
+  kept: List<Line> = [
+    Line { address: "/a/m/y", target: none },
+    Line { address: "/a/m", target: "/m", is_folder: true },
+  ]
+  expect forgetting(links, [4]) == kept + [Line { address: "/a", target: none, is_folder: true }]
+  expect forgetting(links, [1, 5]) == kept and forgetting(links, [1, 4, 5]) == kept
+}
+
 // Puts each old address's page there for a moment, which is quicker than the Python module.
 fn links_of(model: Model) -> Links {
   retired = model.live.size
