@@ -69,4 +69,4 @@
   every old address that it's the first to match is forgotten, and no folder line above it redirects.
 - An address is forgotten if the last page that it held was retired before DATE. That page's date is that
   of the `retire` that removed it or its survivor, alone or with a page above.
-- A forgotten address is refused as unsafe like any other. A bad DATE is refused before the history is read.
+- A forgotten address is refused as unsafe like any other. A bad DATE is refused before the replay starts.

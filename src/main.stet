@@ -1,13 +1,14 @@
 // oldlinks check HISTORY
 // oldlinks rules HISTORY
 // oldlinks trace HISTORY ADDRESS...
-// oldlinks export [--exact] [--temporary] HISTORY
+// oldlinks export [--exact] [--temporary] [--forget-before DATE] HISTORY
 //
 // Replays a history of changes to a web site, through the web office's Python module and through
 // the redirect upkeep that replaces its own.
 import cli
 import io
 import system
+import time
 import ./address { Address }
 import ./apache { UnsafeAddresses }
 import ./export
@@ -25,15 +26,17 @@ type Command =
   | export(history: cli.FileOrDash, ExportOptions)  // print redirects that Apache can load
 
 data ExportOptions {
-  exact: Bool,      // give every old address an exact line, and use no folder lines
-  temporary: Bool,  // write 302 for 301, for a trial
+  exact: Bool,           // give every old address an exact line, and use no folder lines
+  temporary: Bool,       // write 302 for 301, for a trial
+  forget_before: Text?,  // pages retired before DATE need no 410
 }
 
 type Addresses = List<Text> where it.size > 0
 data NotAnAddress { text: Text }
+data NotADate { text: Text }
 
 Options is cli.Cli { command as "COMMAND" }
-ExportOptions is cli.Cli
+ExportOptions is cli.Cli { forget_before as "--forget-before DATE" }
 
 fn read_history(file: cli.FileOrDash) -> List<Entry> {
   history.parse(io.reader_or_stdin(file.path()).read_all())
@@ -106,9 +109,11 @@ fn print_export(entries: [Entry], options: ExportOptions) -> u8 {
   claim never uses Stdout except [io.write_stdout]
   claim before io.write_stdout(_) { apache.refuse_unsafe returned _ }
 
+  cutoff = options.forget_before.map(text => time.Date.read(text) else fail NotADate { text })
   replay = Replay.of(entries)
   apache.refuse_unsafe(replay.links)
-  lines = export.lines(replay.links, options.exact)
+  forgotten = if cutoff is some(date) { replay.retired_before(date) } else { Set() }
+  lines = export.lines(replay.links, options.exact, forgotten)
   io.write_stdout(apache.listing(lines, options.temporary))
   0
 }
@@ -137,6 +142,7 @@ fn main() -> u8 {
       io.Error(e) if e.reason is :closed => return 141  // As other commands do after `| head`.
       io.Error(e) => "{e}"
       InvalidLine(e) => "line {e.line_number}: {e.problem.message}"
+      NotADate(e) => "{e.text}: {history.Problem.bad_date.message}"
       NotAnAddress(e) => "{e.text}: {history.Problem.bad_address.message}"
       RefusedLine(e) => "line {e.line_number}: {e.reason}"
       UnsafeAddresses(e) => return report_unsafe(e)
