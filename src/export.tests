@@ -1,7 +1,8 @@
+import random
 import ./apache
 import ./helpers { links_after }
 import ./model { Model, Name, Step, long_run, opening }
-import ./model_export { expected_export, serve }
+import ./model_export { expected_export, expected_forgetting, serve }
 
 test "each old address gets a line, and a reused one gets none" {
   expect lines(links_after([["/a 1", "/b 2", "/c 3"], ["/d 1", "/b 4", "/e 2"]]), each(true, false))
@@ -49,10 +50,11 @@ test "a 410 line stays below a redirecting folder line, and doesn't keep one tha
 
 // Puts each old address's page there for a moment, which is quicker than the Python module.
 fn links_of(model: Model) -> Links {
-  retired = model.live.size
-  earlier: List<List<Text>> = model.old_addresses().map(((path, now)) => {
-    ["{path} {model.live.find_where(page => page == now) else retired}"]
-  })
+  var earlier = List<List<Text>>()
+  for at, (path, now) in model.old_addresses() {
+    retired = model.live.size + at
+    earlier.push(["{path} {model.live.find_where(page => page == now) else retired}"])
+  }
 
   links_after(earlier + [List.filled_by(model.live.size, id => "{model.live[id]} {id}")])
 }
@@ -61,16 +63,16 @@ fn expect_right_export(model: Model) {
   links = links_of(model)
   for exact_only in [false, true] {
     listing = apache.listing(lines(links, exact_only), is_temporary: false)
-    expect_no_harm(listing, model)
+    expect_no_harm(listing, model, forgotten: [])
     expect listing == expected_export(model, exact_only)
   }
 }
 
-fn expect_no_harm(listing: Str, model: Model) {
+fn expect_no_harm(listing: Str, model: Model, forgotten: [Text]) {
   for path, now in model.leads_to {
     for request in ["{path}", "{path}/"] {
       match serve(listing, request) {
-        :no_match => expect now == path
+        :no_match => expect now == path or forgotten.has(path)
         :gone => expect now is none
         :redirect(target) => expect now != path and now == target.trim_suffix("/")
       }
@@ -122,5 +124,18 @@ test "and for each way that six nested pages can be retired or follow one of two
     }
 
     expect_right_export(model)
+  }
+}
+
+test "any choice of retired pages can be forgotten, as in the model and with no harm" (seed: u32) {
+  model = model_after(long_run(seed))
+  links = links_of(model)
+  var rng = random.new(seed)
+  forgotten = model.forgotten_before(model.year + 1).filter(_ => rng.below(4) > 0)
+  pages = Set.of(forgotten.map(path => links.owners[Address(path)]))
+  for exact_only in [false, true] {
+    listing = apache.listing(lines(links, exact_only, pages), is_temporary: false)
+    expect_no_harm(listing, model, forgotten)
+    expect listing == expected_forgetting(expected_export(model, exact_only), model, forgotten)
   }
 }

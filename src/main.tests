@@ -3,7 +3,7 @@ import random
 import server/scenarios { CommandResult, run_command, start_command }
 import ./helpers { dated }
 import ./model { Model, Seed, Step, long_run, opening }
-import ./model_export { expected_export }
+import ./model_export { expected_export, expected_forgetting }
 import ./model_report { ModelReport, new_route, old_route, with_findings_sorted }
 
 const renames = dated(["publish /a", "move /a /b", "move /b /c"])
@@ -688,5 +688,24 @@ test "an unsafe address is refused even if it's forgotten" with scenarios {
   with_tool(() => {
     expect run_command("export --forget-before 2020-01-01 -", input: input)
       == refusal("/a%2Fb can't be exported: it holds %2F")
+  })
+}
+
+test "export forgets what the model does, in a history that spans years" (seed: Seed)
+    with scenarios {
+  var model = Model {}, input = ""
+  for at, step in long_run(seed) {
+    model.year = 2000 + at / 10
+    line = model.apply(step) else continue
+    _ = model.settle()
+    input.add("{model.year}-01-01 {line} reuse\n")
+  }
+
+  full = expected_export(model, exact_only: false)
+  with_tool(() => {
+    for year in 2000..=model.year + 1 {
+      expect run_command("export --forget-before {year}-01-01 -", input: input)
+        == CommandResult { stdout: expected_forgetting(full, model, model.forgotten_before(year)) }
+    }
   })
 }

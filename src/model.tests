@@ -22,6 +22,8 @@ pub data Model {
   published: Int = 0,
   leads_to: Map<Text, Text?> = Map(),
   old_redirects: Map<Text, Text> = Map(),
+  year: Int = 2020,
+  retired_in: Map<Text, Int> = Map(),  // The year in which each address last lost its page.
 }
 
 pub fn is_within(path: Str, folder: Str) -> Bool { "{path}/".starts_with("{folder}/") }
@@ -34,9 +36,10 @@ fn Model.place(self, below: Pick, name: Name) -> Text {
 
 // Sends everything within `from` to `to`, or retires it.
 fn Model.relocate(edit self, from: Str, to: Str?) {
-  for _, edit destination in @leads_to {
+  for link, edit destination in @leads_to {
     if destination is some(path) and is_within(path, from) {
       destination = to.map(folder => folder + path.trim_prefix(from))
+      if to is none { @retired_in[link] = @year }
     }
   }
 
@@ -98,6 +101,10 @@ pub fn Model.settle(edit self) -> List<(Text, Text)> {
 
 pub fn Model.old_addresses(self) -> List<(Text, Text?)> {
   @leads_to.filter_map((path, now) => if now == path { none } else { (path, now) })
+}
+
+pub fn Model.forgotten_before(self, year: Int) -> List<Text> {
+  @leads_to.keys().filter(path => @leads_to[path] is none and @retired_in[path] < year)
 }
 
 pub fn Model.old_redirect(self, path: Str) -> Text? {

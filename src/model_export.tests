@@ -43,6 +43,23 @@ fn written(pattern: Str, target: Text?) -> Text {
   }
 }
 
+// Takes lines out of a full export. A line stays if any address that it answers isn't forgotten, or
+// would be redirected by the lines after it.
+pub fn expected_forgetting(listing: Str, model: Model, forgotten: [Text]) -> Text {
+  lines = listing.lines()
+  var kept = "", unanswered = model.leads_to.keys()
+  for at, line in lines {
+    answered = unanswered.filter(path => serve(line, path) != :no_match)
+    unanswered.retain(path => not answered.has(path))
+    later = lines[at + 1..].join("\n")
+    if answered.any(path => not forgotten.has(path) or serve(later, path) is :redirect(_)) {
+      kept.add("{line}\n")
+    }
+  }
+
+  kept
+}
+
 pub type Response = no_match | gone | redirect(Text)
 
 pub fn serve(listing: Str, request: Str) -> Response {
