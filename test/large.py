@@ -10,6 +10,7 @@ import re
 import subprocess
 import sys
 import time
+from datetime import date, timedelta
 from urllib.parse import unquote_to_bytes
 
 
@@ -22,6 +23,10 @@ class History:
         self.lines = []
         self.leads_to = {}  # every address ever published -> where its page is, or None
         self.reused = []  # the lines that check has to print for the addresses that were taken
+        self.retired_on = {}  # address -> the day on which it last lost its page
+
+    def today(self):
+        return date(2000, 1, 1) + timedelta(days=len(self.lines))
 
     def live(self):
         return [path for path, now in self.leads_to.items() if path == now]
@@ -35,6 +40,8 @@ class History:
             if now and is_within(now, old):
                 self.leads_to[path] = new and new + now[len(old):]
                 arrivals.append(self.leads_to[path])
+                if new is None:
+                    self.retired_on[path] = self.today()
         self.record(f"{verb} {old} {new or ''}", filter(None, arrivals))
 
     def record(self, line, arrivals):
@@ -43,7 +50,7 @@ class History:
         for path in taken:
             self.reused.append(f"  reused: {path} (its earlier page is now at {self.leads_to[path]})")
         self.leads_to.update(arrivals)
-        self.lines.append(f"2020-01-01 {line}{' reuse' if taken else ''}\n")
+        self.lines.append(f"{self.today()} {line}{' reuse' if taken else ''}\n")
 
 
 def university(departments):
@@ -124,7 +131,10 @@ def serve(lines, path):
     return None
 
 
-def check_export(history, *options):
+def check_export(history, *options, forget_before=None):
+    """Returns the lines that were exported."""
+    if forget_before:
+        options += ("--forget-before", str(forget_before))
     lines = read_export(run("export", history, 0, *options))
     for path, now in history.leads_to.items():
         for slash in ["", "/"]:
@@ -132,10 +142,14 @@ def check_export(history, *options):
                 answers = [None]
             elif now is None:
                 answers = [(410, None)]
+                if forget_before and history.retired_on[path] < forget_before:
+                    # A folder line can make a forgotten address keep its 410.
+                    answers = [None] if "--exact" in options else [None, (410, None)]
             else:  # A folder line keeps the slash, and an exact line drops it.
                 answers = [(301, unquote_to_bytes(now + slash)), (301, unquote_to_bytes(now))]
             assert serve(lines, path + slash) in answers, (path + slash, now)
     print(f"{len(lines)} lines exported")
+    return lines
 
 
 def check(history, exit_code):
@@ -158,8 +172,12 @@ def check(history, exit_code):
     assert sorted(reused) == sorted(history.reused), set(reused) ^ set(history.reused)
     print(f"{len(reused)} addresses reused")
 
-    check_export(history)
-    check_export(history, "--exact")
+    days = sorted(history.retired_on.values())
+    for options in [[], ["--exact"]]:
+        full = check_export(history, *options)
+        if days:
+            kept = check_export(history, *options, forget_before=days[len(days) // 2])
+            assert len(kept) < len(full) and kept == [line for line in full if line in kept]
 
 
 check(university(int(sys.argv[1]) if sys.argv[1:] else 40), exit_code=1)
