@@ -76,6 +76,11 @@ pub fn lines(links: Links, exact_only: Bool, forgotten: Set<PageId> = Set()) -> 
       or (forgotten.has(id) and not links.tree.addresses.has(id) and is_unmatched(result, address))
   }
 
+  // A link to a retired page is never redirected, even if it's forgotten.
+  claim every address, id in links.owners {
+    links.tree.addresses.has(id) or every page: Address { not answers(result, address, page) }
+  }
+
   // No request is redirected for ever, even for an address that was never published.
   claim never_loops(result)
 
@@ -87,7 +92,8 @@ pub fn lines(links: Links, exact_only: Bool, forgotten: Set<PageId> = Set()) -> 
     nearest_is_right(unsorted, old_addresses, folders, address)
   }
 
-  sorted = in_order(without_forgotten(unsorted, folders, links, forgotten))
+  kept = without_forgotten(unsorted, folders, links, forgotten)
+  sorted = in_order(kept)
   prove every line in sorted { is_needed(line, old_addresses, folders) }
   proof live_targets_end_loops(sorted, links.tree)
   sorted
@@ -143,11 +149,51 @@ fn without_forgotten(
   links: Links,
   forgotten: Set<PageId>,
 ) -> List<Line> {
+  proved require has_folder_lines(lines, folders)
+
+  claim every line in result { lines.has(line) }
+  claim every address, id in links.owners {
+    now = links.tree.addresses.get(id)
+    if nearest_sends(lines, address, now) {
+      nearest_sends(result, address, now)
+        or (forgotten.has(id) and now is none and never_redirects(result, address))
+    }
+  }
+
   if forgotten.is_empty() { return copy lines }
+
+  in_use = lines_in_use(lines, folders, links, forgotten)
+  redirecting = folders.filter((_, target) => target is not none)
+  lines.filter(line => {
+    line.target is not none
+      or in_use.has(line.address)
+      or rules.nearest_folder(redirecting, line.address) is not none
+  })
+}
+
+// Returns the addresses of the lines that answer for retired pages that aren't forgotten.
+fn lines_in_use(
+  lines: [Line],
+  folders: Targets,
+  links: Links,
+  forgotten: Set<PageId>,
+) -> Set<Address> {
+  proved require has_folder_lines(lines, folders)
+
+  claim every address, id in links.owners {
+    links.tree.addresses.has(id) or forgotten.has(id) or has_nearest(result, lines, address)
+  }
 
   with_lines = Set.of(lines.map(line => line.address))
   var in_use = Set<Address>()
   for address, id in links.owners {
+    invariant every done, page in links.owners {
+      _rest.has(done)
+        or links.tree.addresses.has(page)
+        or forgotten.has(page)
+        or has_nearest(in_use, lines, done)
+    }
+
     if links.tree.addresses.has(id) or forgotten.has(id) { continue }
     if with_lines.has(address) {
       in_use.add(address)
@@ -156,12 +202,7 @@ fn without_forgotten(
     }
   }
 
-  redirecting = folders.filter((_, target) => target is not none)
-  lines.filter(line => {
-    line.target is not none
-      or in_use.has(line.address)
-      or rules.nearest_folder(redirecting, line.address) is not none
-  })
+  in_use
 }
 
 fn in_order(lines: [Line]) -> List<Line> {

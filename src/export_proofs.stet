@@ -22,6 +22,12 @@ spec fn nearest_sends(lines: [Line], request: Address, target: Address?) -> Bool
   }
 }
 
+spec fn never_redirects(lines: [Line], request: Address) -> Bool {
+  every line in lines {
+    if matches(line, request) { line.target is none }
+  }
+}
+
 // The nearest folder line above an address gives it this answer.
 spec fn inherits(folders: Targets, address: Address, target: Address?) -> Bool {
   any folder, to in folders {
@@ -43,6 +49,22 @@ spec fn has_needed_lines(lines: [Line], old_addresses: Targets, folders: Targets
         lines.has(Line { address, target, is_folder: folders.has(address) })
       }
     }
+}
+
+spec fn has_folder_lines(lines: [Line], folders: Targets) -> Bool {
+  (every folder, target in folders { lines.has(Line { address: folder, target, is_folder: true }) })
+    and every line in lines {
+      if line.is_folder {
+        folders.has(line.address) and line.target == folders[line.address]
+      }
+    }
+}
+
+// The address of the line that answers a request is one of these.
+spec fn has_nearest(addresses: Set<Address>, lines: [Line], request: Address) -> Bool {
+  every line in lines {
+    if matches(line, request) and is_nearest(lines, line, request) { addresses.has(line.address) }
+  }
 }
 
 proof fn nearest_is_right(

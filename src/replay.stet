@@ -70,7 +70,15 @@ pub fn Replay.apply(edit self, entry: Entry) -> Taken {
     }
   }
 
-  // No address is ever forgotten.
+  // A page gets the date of the `retire` that removes it, and nothing else changes a date.
+  claim if succeeds {
+    every id: PageId {
+      is_removed = (old @links).tree.addresses.has(id) and not @links.tree.addresses.has(id)
+      @retired_on.get(id) == if is_removed { entry.date } else { (old @retired_on).get(id) }
+    }
+  }
+
+  // Every address stays on record.
   claim if succeeds {
     every link, _ in old @links.owners { @links.owners.has(link) }
   }
@@ -89,7 +97,21 @@ pub fn Replay.apply(edit self, entry: Entry) -> Taken {
     if not outcome.is_right(@links, entry.operation, tree) { fail WrongTree {} }
     retired = if entry.operation is :retire(folder) { @links.tree.pages_within(folder) } else { [] }
     taken = @links.update(tree, entry.may_reuse)
-    for id in retired { @retired_on[id] = entry.date }
+    prove every id, was in (old @links).tree.addresses {
+      retired.has(id) == not @links.tree.addresses.has(id)
+    } by {
+      unfold takes(entry.operation, was, @links.tree.addresses.get(id))
+    }
+
+    for at, id in retired {
+      invariant every page: PageId {
+        @retired_on.get(page)
+          == if retired[..at].has(page) { entry.date } else { (old @retired_on).get(page) }
+      }
+
+      @retired_on[id] = entry.date
+    }
+
     taken
   } catch failure {
     reason = match failure {
@@ -110,6 +132,11 @@ fn reuse_advice(in_use: AddressesInUse) -> Text {
 }
 
 pub fn Replay.retired_before(self, date: time.Date) -> Set<PageId> {
+  // A page that was retired on the date itself isn't among them.
+  claim every id: PageId {
+    result.has(id) == (@retired_on.get(id) is some(retired) and retired < date)
+  }
+
   Set.of(@retired_on.filter_map((id, retired) => if retired < date { id } else { none }))
 }
 

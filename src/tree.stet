@@ -1,5 +1,5 @@
 // The live pages at one moment, as the Python module reports them.
-import ./address { Address }
+import ./address { Address, lies_in }
 import ./old_site { Page, PageId }
 
 pub type Tree {
@@ -61,5 +61,9 @@ pub fn Tree.is_live(self, address: Address) -> Bool { @ids.has(address) }
 
 // Returns the pages at an address or below it, with all that were merged into them.
 pub fn Tree.pages_within(self, folder: Address) -> List<PageId> {
+  claim every id: PageId {
+    result.has(id) == (@addresses.get(id) is some(address) and lies_in(address, folder))
+  }
+
   @addresses.filter_map((id, address) => if address.is_within(folder) { id } else { none })
 }
