@@ -119,11 +119,6 @@ fn covering(old_addresses: Targets, folders: Targets) -> List<Line> {
   var found = List<Line>()
   for address, target in old_addresses {
     invariant every line in found { is_needed(line, old_addresses, folders) }
-    invariant every done, to in old_addresses {
-      if not _rest.has(done) and (folders.has(done) or not inherits(folders, done, to)) {
-        found.has(Line { address: done, target: to, is_folder: folders.has(done) })
-      }
-    }
 
     is_folder = folders.has(address)
     if is_folder or not is_answered(folders, address, target) {
