@@ -64,9 +64,9 @@ for ever. Apache does neither, so don't retype them for it. Use `export`.
     old: /botany/staff -> /plants/staff -> /biology/staff "Zoology staff"
     new: /botany/staff -> /biology/staff "Zoology staff"
 
-**`export [--exact] [--temporary]`** prints redirects that Apache can load. An old address is one that
-was published and isn't live at the end. It's sent to where its page is now, or gets 410 if that page was
-retired. Apache obeys the first line that matches, so keep them in order.
+**`export [--exact] [--temporary] [--forget-before DATE]`** prints redirects that Apache can load. An old
+address is one that was published and isn't live at the end. It's sent to where its page is now, or gets
+410 if that page was retired. Apache obeys the first line that matches, so keep them in order.
 
     $ out/oldlinks export examples/university.history | head -5
     RedirectMatch 410 "^/antiquity/?$"
@@ -92,7 +92,26 @@ retired. Apache obeys the first line that matches, so keep them in order.
   `RegexDefaultOptions DOTALL DOLLAR_ENDONLY`, which is the default in recent versions. Without that, the
   line for /a would match a live /a%0A.
 
-Each exits with 2 if the history can't be read, an operation is refused or the output can't be written.
+`--forget-before DATE` leaves out the 410 lines that answer only for pages retired before DATE, so the
+server's ordinary "not found" takes over. Here the line for /biology/herbarium, retired in 2020, has gone.
+
+    $ out/oldlinks export --forget-before 2024-01-01 examples/university.history | head -4
+    RedirectMatch 410 "^/antiquity/?$"
+    RedirectMatch 301 "^/botany/garden/?$" "/garden"
+    RedirectMatch 410 "^/botany/herbarium/?$"
+    RedirectMatch 301 "^/botany(/.*)?$" "/biology$1"
+
+- **A 410 line stays if it's below a folder line that redirects,** like that for /botany/herbarium.
+  Otherwise the folder line would send the link on, to no page or to a different one. With `--exact`,
+  every forgotten address loses its line.
+- A page retired on DATE itself isn't forgotten, and one address that isn't forgotten keeps the whole
+  folder line that answers it.
+- DATE is written as in a history, and may lie outside its dates. For a bad one, `export` prints no lines,
+  names it on standard error and exits with 2.
+
+Each command exits with 2 if the history can't be read, an operation is refused or the output can't be
+written.
+
 The time grows with operations times addresses. `check` takes about 5 seconds for 1,000 operations and
 3,000 addresses, and a minute for 3,900 and 12,000. For a site of 20,000 pages it takes 6 minutes, and
 `rules` takes 2. If every address keeps an escape such as `%20`, allow about twice as long. `export`
@@ -121,11 +140,15 @@ operations, after it has been read.
   next operation. It prints nothing for an operation that takes no address and changes no finding.
 - If `check` reaches the end of a history, its result is 0 if nothing was ever found, and 1 otherwise.
   The record that it keeps for the summary holds just what was found.
+- A retired page's date is that of the `retire` that removed it. The pages that are picked to be forgotten
+  are just those with a date before the given one.
 - In an export, only an old address gets a line, which gives its own right answer. No live page matches
-  any line, and the first line that matches an old address gives its right answer in one step.
+  any line, and the first line that matches an old address gives its right answer in one step. Every old
+  address matches a line, unless its page is retired and forgotten.
+- An export never redirects a link to a retired page, even a forgotten one.
 - An export redirects no address for ever, even one that was never published.
 
-Those last two are about the lines before they're spelled for Apache, and about requests for a valid
+Those last three are about the lines before they're spelled for Apache, and about requests for a valid
 address with no slash at its end.
 
 **Checked after every operation:** the pages that the Python module lists have to be just those that
@@ -152,6 +175,8 @@ redirects one only if its target is live. Neither the printed rules nor an expor
   the same answer.
 - Which addresses `export` refuses, which get a folder line or none, and the order of lines that can't
   match the same request.
+- That `--forget-before` reads DATE and hands the picked pages to the export, that it leaves out every line
+  that it should, and that the rest are as they were.
 
 Generated histories are compared with a plain model, including what `check` and `trace` print and their
 exit codes. They're also respelled with escapes, which mustn't change any command's answer. Their tables
