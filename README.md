@@ -119,64 +119,77 @@ takes about as long as `rules`.
 
 ## What's proved
 
-These hold for whatever the Python module answers, in calls that return. They start from a history's
-operations, after it has been read.
+The proofs start from a history's operations, after it has been read. They hold whatever the Python
+module answers, as long as the replay isn't stopped. An address's page is the last one that was put there.
+
+**Where an address leads**
 
 - A live page always wins over a redirect from the same address.
 - The new rules send each old address straight to where its page is now, which is a live page. An exact
   rule comes first, and then the deepest folder's. That matches whole names, so `/bio/*` leaves
   /biology alone.
-- An address goes wherever each operation takes its page, until another page is put there. While the
-  first page is live, that's refused unless it's marked as deliberate. The refusal holds every address
-  that would be taken, and no other.
-- `check` lists as reused every address that an operation takes from a page that's still live, and no
-  other. It gives where each of those pages is now, before the operation's findings.
+- An address follows its page through every operation, until another page is put there. While the
+  first page is live, that's refused without `reuse`. The refusal lists every address that would be taken,
+  and no other.
 - A link stops working only if the history retires its page, or a page above that. From then on it
-  isn't redirected, until a page has been put at that very address.
-- After each operation, `check` asks the Python module about every address ever published. It has a
-  finding for just those where the two sides don't reach the same page, and don't both say at once
-  that there's none. Each finding is of the kind that Python's answer shows.
-- `check` prints a line for each finding when it arises, changes or clears, before it goes on to the
-  next operation. It prints nothing for an operation that takes no address and changes no finding.
-- If `check` reaches the end of a history, its result is 0 if nothing was ever found, and 1 otherwise.
-  The record that it keeps for the summary holds just what was found.
-- A retired page's date is that of the `retire` that removed it. The pages that are picked to be forgotten
-  are just those with a date before the given one.
-- In an export, only an old address gets a line, which gives its own right answer. No live page matches
-  any line, and the first line that matches an old address gives its right answer in one step. Every old
-  address matches a line, unless its page is retired and forgotten.
-- An export never redirects a link to a retired page, even a forgotten one.
-- An export redirects no address for ever, even one that was never published.
+  isn't redirected, unless a new page is put at that very address. That needs no `reuse`, and the link
+  then follows the new page.
 
-Those last three are about the lines before they're spelled for Apache, and about requests for a valid
-address with no slash at its end.
+**What `check` reports**
+
+- It lists as reused every address that an operation takes from a page that's still live, and no
+  other. It gives where each of those pages is now, before the operation's findings.
+- After each operation, it asks the Python module about every address ever published. An address has no
+  finding if the old and new redirects reach the same page, or if both say that there's no page without
+  redirecting. Every other address has one: a loop, a dead end or a differing destination, according to
+  how the old redirects end.
+- It prints a line when a finding arises, when its kind or either side's page changes, and when it clears,
+  before it goes on to the next operation. It prints nothing for an operation that takes no address and
+  changes no finding.
+- If it reaches the end of a history, its result is 0 if nothing was ever found, and 1 otherwise.
+  The record that it keeps for the summary holds just what was found.
+
+**What an export's lines do,** before they're spelled for Apache, when a request is for a valid address
+with no slash at its end
+
+- Only an old address gets a line, and no live page matches any line.
+- The first line that matches an old address sends it straight to where its page is now, or gives 410 if
+  that page was retired.
+- Every old address matches a line, unless its page is retired and forgotten. Even then, it's never
+  redirected.
+- No address is redirected for ever, even one that was never published.
+
+For `--forget-before`, it's also proved that each retired page has the date of the `retire` that removed
+it, and that a search for pages retired before a date finds just those. That the export forgets the pages
+found for your DATE, so that later ones keep their 410, is only tested.
 
 **Checked after every operation:** the pages that the Python module lists have to be just those that
-the operation should leave, with their numbers, or the replay stops at that line. The proofs of where
-an address goes and when a link stops working rest on that check. If the module crashes, gives an
-invalid address or lists a page twice, the program ends with a panic and exits with 101.
+the operation should leave, or the replay stops at that line. The proofs of where an address goes and when
+a link stops working rest on that check. If the module crashes, gives an invalid address or lists a page
+twice, the program ends with a panic and exits with 101.
 
 **Checked whenever an address is made:** it has to be in its one spelling, even if it comes from the
-Python module. From that it's proved that a printed address reads back as itself.
+Python module. From that it's proved that an address printed in that spelling reads back as itself.
 
-**Checked on every request:** a whole-folder rule also matches addresses that were never published, and
-redirects one only if its target is live. Neither the printed rules nor an export includes that check.
+**Checked whenever `trace` follows a new rule:** a whole-folder rule also matches addresses that were never
+published, and redirects one only if its target is live. Neither the printed rules nor an export includes
+that check.
 
 **Only tested:**
 
 - The Python module, and following its redirects as a browser would.
 - That all the spellings of an address are read as one, and which one that is.
-- Reading a history, that a valid one is never refused, and the words of a refusal.
-- That `check` lists reused addresses in a refusal's order.
-- That `check`'s steps all work on the same replay, and that its result becomes the exit code.
+- Reading a history and the command line, that a valid history is never refused, and the words of a refusal.
+- That each command looks at the site as the replay has left it: `check` after each operation, and `rules`,
+  `trace` and `export` after the last.
+- That `check` lists reused addresses in a refusal's order, and that its result becomes the exit code.
 - The headings and routes in a report, counting the summary, and all that `rules` and `trace` print.
-- That the table is as short as it can be.
+- That `rules` prints as few rules as it can.
 - How an export is spelled and printed under each option, and that a slash at the end of a request gets
   the same answer.
 - Which addresses `export` refuses, which get a folder line or none, and the order of lines that can't
   match the same request.
-- That `--forget-before` reads DATE and hands the picked pages to the export, that it leaves out every line
-  that it should, and that the rest are as they were.
+- That `--forget-before` leaves out every line that it should, and that the rest are as they were.
 
 Generated histories are compared with a plain model, including what `check` and `trace` print and their
 exit codes. They're also respelled with escapes, which mustn't change any command's answer. Their tables
