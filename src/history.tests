@@ -5,6 +5,7 @@ const sample = """
   2012-08-15   move /botany/ /plants
   2012-08-15 merge /plants /biology reuse
   2020-06-30 retire /biology/reuse
+
   """
 
 test "each kind of operation is read" {
@@ -25,7 +26,7 @@ test "a file saved on Windows reads the same" {
 }
 
 test "lines that end with CR alone don't pass as one long comment" {
-  expect parse(sample.replace("\n", "\r")) fails InvalidLine {
+  expect parse(sample.replace("\n", "\r") + "\n") fails InvalidLine {
     line_number: 1,
     problem: :bad_line_break,
   }
@@ -33,12 +34,12 @@ test "lines that end with CR alone don't pass as one long comment" {
 
 test "two files joined without a line break don't pass as one long title" {
   joined = `2020-01-01 publish /a "A"` + `2021-01-01 publish /b "B"`
-  expect parse(joined) fails InvalidLine { line_number: 1, problem: :joined_lines }
+  expect parse("{joined}\n") fails InvalidLine { line_number: 1, problem: :joined_lines }
 }
 
 test "reuse counts after a title, and not inside one" {
-  expect parse(`2020-01-01 publish /a "A" reuse`)[0].may_reuse
-  expect not parse(`2020-01-01 publish /a "Waste and reuse"`)[0].may_reuse
+  expect parse(`2020-01-01 publish /a "A" reuse` + "\n")[0].may_reuse
+  expect not parse(`2020-01-01 publish /a "Waste and reuse"` + "\n")[0].may_reuse
 }
 
 test "a mistake is reported with its line" {
@@ -55,19 +56,19 @@ test "a mistake is reported with its line" {
     (`2020-01-01 retire /a "A"`, Problem.bad_operation),
     ("2020-01-01 move /a b", Problem.bad_address),
   )
-  expect parse("2020-01-01 retire /z\n{line}") fails InvalidLine { line_number: 2, problem }
+  expect parse("2020-01-01 retire /z\n{line}\n") fails InvalidLine { line_number: 2, problem }
 }
 
 test "a pasted space doesn't become part of an address" {
   ending = each("\u{a0}", "\u{a0}reuse", "\u{3000}", "\u{200b}", "\u{feff}")
-  expect parse("2020-01-01 move /a /b{ending}") fails InvalidLine {
+  expect parse("2020-01-01 move /a /b{ending}\n") fails InvalidLine {
     line_number: 1,
     problem: :bad_address,
   }
 }
 
 test "bytes that aren't text are refused" {
-  expect parse([0xff]) fails InvalidLine { line_number: 1, problem: :not_utf8 }
+  expect parse([0xff, '\n']) fails InvalidLine { line_number: 1, problem: :not_utf8 }
 }
 
 test "a damaged history is read or refused, and never panics" (position: u16, new_byte: u8?) {
@@ -125,7 +126,7 @@ test "however its lines are broken, a history is read whole or is refused" (line
     text.add(if line.wording == :comment and is_unbroken { "\n" } else { line.ending.characters })
   }
 
-  entries = parse(text) catch _ {
+  entries = parse("{text}\n") catch _ {
     expect lines.any(line => line.ending is not :lf | :cr_lf)
     return
   }

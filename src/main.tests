@@ -26,7 +26,7 @@ test "rules prints the redirects for a history in a file or on standard input" w
 test "a history that can't be read is refused" with scenarios {
   with_tool(() => {
     expect run_command("rules missing") == refusal(`"missing": no such file or folder`)
-    expect run_command("rules -", input: "\nretire /a")
+    expect run_command("rules -", input: "\nretire /a\n")
       == refusal("line 2: expected a date such as 2015-09-01")
   })
 }
@@ -184,6 +184,7 @@ test "check lists each address that a reuse takes, and doesn't count it as a fin
     2020-01-01 publish /culture/apply "Apply to Culture"
     2021-01-01 move /cs /inf
     2022-01-01 move /culture /cs reuse
+
     """
   stdout = """
     line 6: 2022-01-01 move /culture /cs reuse
@@ -208,6 +209,7 @@ test "a page's own address, or a retired page's, isn't listed as reused" with sc
     2020-01-05 retire /c
     2020-01-06 publish /c "New C" reuse
     2020-01-07 publish /%62 "B" reuse
+
     """
   stdout = """
     line 7: 2020-01-07 publish /b reuse
@@ -228,6 +230,7 @@ test "a reuse is listed before its operation's findings" with scenarios {
     2011-08-15 move /computing /cs
     2014-09-01 move /cs /inf
     2016-09-05 publish /cs "Culture" reuse
+
     """
   stdout = """
     line 4: 2016-09-05 publish /cs reuse
@@ -466,7 +469,7 @@ test "export prints nothing if no address is old" with scenarios {
 }
 
 test "export reads and refuses a history as rules does" with scenarios {
-  input = each("\nretire /a", renames + dated(["retire /a"]), renames + dated(["publish /a"]))
+  input = each("\nretire /a\n", renames + dated(["retire /a"]), renames + dated(["publish /a"]))
   with_tool(() => {
     expect run_command("export history") == run_command("export -", input: renames)
     expect run_command("export missing") == run_command("rules missing")
@@ -582,6 +585,7 @@ test "export forgets a page retired before the date, but not one retired on it" 
     2019-12-31 retire /chess
     2020-01-01 retire /choir
     2023-06-30 retire /rowing
+
     """
   expect_lines("export --forget-before 2020-01-01 -", input, [
     `RedirectMatch 410 "^/choir/?$"`,
@@ -596,6 +600,7 @@ test "a retired folder is forgotten at every address that it has had" with scena
     2010-09-01 publish /classics/staff "Classics staff"
     2012-09-01 move /classics /antiquity
     2015-07-31 retire /antiquity
+
     """
   expect_lines("export --forget-before 2020-01-01 -", input, [])
 }
@@ -609,6 +614,7 @@ const classics = """
   2014-09-01 move /classics/latin /latin
   2015-07-31 retire /classics
   2022-07-31 retire /museum
+
   """
 
 test "one address that isn't forgotten keeps the folder line that answers it" with scenarios {
@@ -656,6 +662,7 @@ test "a merged page is forgotten with its survivor, and an address with its last
     2021-09-01 retire /club
     2022-09-01 retire /biology
     2023-09-01 retire /festival
+
     """
   expect_lines("export --forget-before 2020-01-01 -", input, [
     `RedirectMatch 410 "^/biology/?$"`,

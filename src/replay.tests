@@ -104,6 +104,7 @@ test "a page is dated by the retire that removes it, and a merged one by its sur
     2011-01-01 merge /merged /bio/late
     2012-06-30 retire /bio/early
     2013-12-31 retire /bio
+
     """
   expect addresses_retired_before(each("0001-01-01", "2012-05-31", "2012-06-30"), input) == ""
   expect addresses_retired_before(each("2012-07-01", "2013-12-31"), input) == "/bio/early"
