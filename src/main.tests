@@ -31,6 +31,38 @@ test "a history that can't be read is refused" with scenarios {
   })
 }
 
+fn cut_short(line_number: Int) -> CommandResult {
+  refusal(
+    "line {line_number}: the history may be cut short, "
+      + "since a complete one ends with a line break (LF or CR LF)"
+  )
+}
+
+test "a history that's cut short doesn't retire a department" with scenarios {
+  input = """
+    2009-09-01 publish /biology "Biology"
+    2009-09-01 publish /biology/herbarium "Herbarium"
+    2020-06-30 retire /biology
+    """
+  with_tool(() => { expect run_command("export -", input: input) == cut_short(3) })
+}
+
+const commands: List<Text> = ["check -", "rules -", "trace - /a", "export -"]
+
+test "every command refuses a history with no operations" with scenarios {
+  no_operations = refusal("the history has no operations")
+  with_tool(() => {
+    for command in commands {
+      for input in ["", "\n", "\u{feff}# 2020-01-01 retire /a\r\n \t\r\n"] {
+        expect run_command(command, input: input) == no_operations
+      }
+    }
+
+    scenarios.write_file("site.history", "# The site's history\n\n")
+    expect run_command("check site.history") == no_operations
+  })
+}
+
 test "an operation that the Python module refuses ends the replay" with scenarios {
   with_tool(() => {
     expect run_command("rules -", input: renames + dated(["retire /a"]))
