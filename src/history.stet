@@ -33,6 +33,9 @@ pub table Problem | message: Str {
 }
 
 pub fn parse(history: [u8]) -> List<Entry> {
+  // No history passes if it's cut off inside a line, or before its first operation.
+  claim if succeeds { history.last() == '\n' and not result.is_empty() }
+
   var entries = List<Entry>(), line_number = 0
   for bytes in history.split('\n') {
     line_number += 1

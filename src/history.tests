@@ -71,6 +71,16 @@ test "bytes that aren't text are refused" {
   expect parse([0xff, '\n']) fails InvalidLine { line_number: 1, problem: :not_utf8 }
 }
 
+test "a history is refused wherever it's cut inside a line, even in a character or a CR LF" {
+  lines = "\u{feff}{sample}  # Études\n".lines().map(line => "{line}\r\n")
+  for at, line in lines {
+    for size in 1..line.size {
+      cut = concat([lines[..at].join(""), line.bytes[..size]])
+      expect parse(cut) fails InvalidLine { line_number: at + 1, .. }
+    }
+  }
+}
+
 test "a damaged history is read or refused, and never panics" (position: u16, new_byte: u8?) {
   var damaged = copy sample.bytes
   index = Int(position) % damaged.size

@@ -49,6 +49,20 @@ test "a history that's cut short doesn't retire a department" with scenarios {
 
 const commands: List<Text> = ["check -", "rules -", "trace - /a", "export -"]
 
+test "every command names a last line that has no line break, before any other fault"
+    with scenarios {
+  with_tool(() => {
+    for command in commands {
+      for ending in ["2020-01-01 retire /c", "2020-01-01 retire /c\r", "# The end", " "] {
+        expect run_command(command, input: renames + ending) == cut_short(4)
+      }
+
+      expect run_command(command, input: "# Only a comment") == cut_short(1)
+      expect run_command(command, input: "retire /a\n2020") == cut_short(2)
+    }
+  })
+}
+
 test "every command refuses a history with no operations" with scenarios {
   no_operations = refusal("the history has no operations")
   with_tool(() => {
