@@ -23,9 +23,13 @@
    redirect to where its page is now, or 410 if the page was retired. With `--forget-before DATE`, an
    address whose page was retired before DATE may match no line instead, but it's never redirected.
 9. On that server no request is redirected for ever, even for an address that was never published.
+10. A history that's cut off inside a line is always refused, with exit code 2 and nothing on standard
+    output.
 
 ## Other rules
 - A history's lines end with LF or CR LF. Any other kind of line break between two lines is refused.
+- A last line without its LF is reported before any other fault, even if it's only spaces or a byte-order
+  mark.
 - A comment takes a whole line. A title runs from its line's first quote to the last, so it may hold
   quotes, but it's refused if it holds a dated operation, as when a line break has been lost.
 - An address has at least one name, so the home page can't be changed or merged into. A slash at the

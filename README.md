@@ -23,6 +23,10 @@ A history has one operation on each line, in order of date. `-` reads it from st
     2018-08-01 merge /plants /biology
     2020-06-30 retire /botany
 
+Every line has to end with LF or CR LF. If the last one doesn't, even if it's a comment, the history may
+be cut short, so every command refuses it. They also refuse one with no operations, as from a failed pipe.
+**A cut between two lines can't be seen,** since what's left looks like a complete history.
+
 A move, a merge or a retirement includes the pages below. A line has to end with `reuse` if it puts a
 page at an address that still leads to another one. Without that word it's refused, with a list of the
 addresses that it would take.

@@ -21,8 +21,10 @@ pub data Entry {
 }
 
 pub data InvalidLine { line_number: Int, problem: Problem }
+pub data NoOperations {}
 
 pub table Problem | message: Str {
+  cut_short       | "the history may be cut short, since a complete one ends with a line break (LF or CR LF)"
   not_utf8        | "the line isn't UTF-8"
   bad_line_break  | "expected lines that end with LF or CR LF"
   joined_lines    | "the title holds another operation, which needs a line of its own"
@@ -35,6 +37,11 @@ pub table Problem | message: Str {
 pub fn parse(history: [u8]) -> List<Entry> {
   // No history passes if it's cut off inside a line, or before its first operation.
   claim if succeeds { history.last() == '\n' and not result.is_empty() }
+
+  // This comes first, since what's left of the last line may seem to have some other fault.
+  if not history.is_empty() and history.last() != '\n' {
+    fail InvalidLine { line_number: history.split('\n').count(), problem: :cut_short }
+  }
 
   var entries = List<Entry>(), line_number = 0
   for bytes in history.split('\n') {
@@ -55,6 +62,7 @@ pub fn parse(history: [u8]) -> List<Entry> {
     entries.push(entry)
   }
 
+  if entries.is_empty() { fail NoOperations {} }
   entries
 }
 

@@ -76,7 +76,7 @@ test "a history is refused wherever it's cut inside a line, even in a character 
   for at, line in lines {
     for size in 1..line.size {
       cut = concat([lines[..at].join(""), line.bytes[..size]])
-      expect parse(cut) fails InvalidLine { line_number: at + 1, .. }
+      expect parse(cut) fails InvalidLine { line_number: at + 1, problem: :cut_short }
     }
   }
 }
@@ -85,8 +85,13 @@ test "a damaged history is read or refused, and never panics" (position: u16, ne
   var damaged = copy sample.bytes
   index = Int(position) % damaged.size
   if new_byte is some(byte) { damaged[index] = byte } else { damaged.truncate(index) }
-  _ = parse(damaged) catch invalid {
-    expect 1 <= invalid.line_number <= 7
+  damaged.extend(each("", "\n"))  // Only with a line break is a shortened line read at all.
+  _ = parse(damaged) catch failure {
+    match failure {
+      InvalidLine(invalid) => expect 1 <= invalid.line_number <= 7
+      NoOperations(_) => expect not damaged.contains("\n2")
+    }
+
     return
   }
 }
@@ -136,8 +141,12 @@ test "however its lines are broken, a history is read whole or is refused" (line
     text.add(if line.wording == :comment and is_unbroken { "\n" } else { line.ending.characters })
   }
 
-  entries = parse("{text}\n") catch _ {
-    expect lines.any(line => line.ending is not :lf | :cr_lf)
+  entries = parse("{text}\n") catch failure {
+    match failure {
+      InvalidLine(_) => expect lines.any(line => line.ending is not :lf | :cr_lf)
+      NoOperations(_) => expect dates.is_empty()
+    }
+
     return
   }
 

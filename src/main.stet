@@ -12,7 +12,7 @@ import time
 import ./address { Address }
 import ./apache { UnsafeAddresses }
 import ./export
-import ./history { Entry, InvalidLine }
+import ./history { Entry, InvalidLine, NoOperations }
 import ./replay { RefusedLine, Replay }
 import ./report { Report }
 
@@ -142,6 +142,7 @@ fn main() -> u8 {
       io.Error(e) if e.reason is :closed => return 141  // As other commands do after `| head`.
       io.Error(e) => "{e}"
       InvalidLine(e) => "line {e.line_number}: {e.problem.message}"
+      NoOperations(_) => "the history has no operations"
       NotADate(e) => "{e.text}: {history.Problem.bad_date.message}"
       NotAnAddress(e) => "{e.text}: {history.Problem.bad_address.message}"
       RefusedLine(e) => "line {e.line_number}: {e.reason}"

@@ -19,7 +19,7 @@ fn refusal(message: Str) -> CommandResult {
 test "rules prints the redirects for a history in a file or on standard input" with scenarios {
   with_tool(() => {
     expect run_command("rules history") == CommandResult { stdout: "/a -> /c\n/b -> /c\n" }
-    expect run_command("rules -", input: "") == CommandResult {}
+    expect run_command("rules -", input: renames) == run_command("rules history")
   })
 }
 
@@ -511,7 +511,7 @@ test "a temporary export writes 302 for the status 301, and changes nothing else
 }
 
 test "export prints nothing if no address is old" with scenarios {
-  expect_export("export -", each([], ["publish /a", "retire /a", "publish /a"]), [])
+  expect_export("export -", each(["publish /a"], ["publish /a", "retire /a", "publish /a"]), [])
 }
 
 test "export reads and refuses a history as rules does" with scenarios {
