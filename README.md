@@ -123,7 +123,10 @@ takes about as long as `rules`.
 
 ## What's proved
 
-The proofs start from a history's operations, after it has been read. They hold whatever the Python
+A history is never accepted if its last line has no line break, or if it has no operations. No command
+prints a result or succeeds until its history has been accepted, and one that isn't gives exit code 2.
+
+The other proofs start from a history's operations, after it has been read. They hold whatever the Python
 module answers, as long as the replay isn't stopped. An address's page is the last one that was put there.
 
 **Where an address leads**
@@ -183,7 +186,8 @@ that check.
 
 - The Python module, and following its redirects as a browser would.
 - That all the spellings of an address are read as one, and which one that is.
-- Reading a history and the command line, that a valid history is never refused, and the words of a refusal.
+- Reading the command line, the whole of the input and each of a history's lines.
+- That a valid history is never refused, and the words and line number of a refusal.
 - That each command looks at the site as the replay has left it: `check` after each operation, and `rules`,
   `trace` and `export` after the last.
 - That `check` lists reused addresses in a refusal's order, and that its result becomes the exit code.

@@ -127,6 +127,11 @@ fn report_unsafe(unsafe: UnsafeAddresses) -> u8 {
 }
 
 fn run(command: Command) -> u8 {
+  // No command prints anything, or succeeds, unless its history has been accepted.
+  claim never uses Stdout except [io.write_stdout]
+  claim before io.write_stdout(_) { history.parse returned _ }
+  claim if succeeds { history.parse returned _ }
+
   match command {
     :check(file) => check(read_history(file))
     :rules(file) => print_rules(read_history(file))
@@ -136,6 +141,9 @@ fn run(command: Command) -> u8 {
 }
 
 fn main() -> u8 {
+  // A history that isn't accepted ends every command with 2.
+  claim if history.parse failed { result == 2 }
+
   options = cli.read<Options>("oldlinks") catch e { return cli.report(e) }
   run(options.command) catch failure {
     message = match failure {
