@@ -762,3 +762,27 @@ test "export forgets what the model does, in a history that spans years" (seed: 
     }
   })
 }
+
+fn index_warning(address: Str) -> Text {
+  "oldlinks: warning: {address}: Apache's DirectoryIndex may make this line hide the page above\n"
+}
+
+test "export warns of an index page that was merged into its folder" with scenarios {
+  input = dated(["publish /a", "publish /a/index.html", "merge /a/index.html /a"])
+  with_tool(() => {
+    expect run_command("export -", input: input) == CommandResult {
+      stdout: `RedirectMatch 301 "^/a/index\.html/?$" "/a"` + "\n",
+      stderr: index_warning("/a/index.html"),
+    }
+  })
+}
+
+test "export warns of a 410 for the home page's index" with scenarios {
+  input = dated(["publish /index.php", "retire /index.php"])
+  with_tool(() => {
+    expect run_command("export --exact -", input: input) == CommandResult {
+      stdout: `RedirectMatch 410 "^/index\.php/?$"` + "\n",
+      stderr: index_warning("/index.php"),
+    }
+  })
+}
