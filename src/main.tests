@@ -3,7 +3,7 @@ import random
 import server/scenarios { CommandResult, run_command, start_command }
 import ./helpers { dated }
 import ./model { Model, Seed, Step, long_run, opening }
-import ./model_export { expected_export, expected_forgetting }
+import ./model_export { expected_export, expected_forgetting, serve }
 import ./model_report { ModelReport, new_route, old_route, with_findings_sorted }
 
 const renames = dated(["publish /a", "move /a /b", "move /b /c"])
@@ -783,6 +783,38 @@ test "export warns of a 410 for the home page's index" with scenarios {
     expect run_command("export --exact -", input: input) == CommandResult {
       stdout: `RedirectMatch 410 "^/index\.php/?$"` + "\n",
       stderr: index_warning("/index.php"),
+    }
+  })
+}
+
+// Turns two of the model's names into index pages, and the others into near misses.
+fn with_index_names(text: Str) -> Text {
+  text
+    .replace("/ab", "/old-index.html")
+    .replace("/a", "/index")
+    .replace("/b", "/index.html")
+    .replace("/c", "/index.php.en")
+}
+
+test "export warns of just the lines that a server would meet in asking for a live page's index" (
+  seed: Seed,
+) with scenarios {
+  var model = Model {}, input = ""
+  for at, step in long_run(seed) {
+    line = model.apply(step) else continue
+    _ = model.settle()
+    input.add("{2000 + at}-01-01 {with_index_names(line)} reuse\n")
+  }
+
+  folders = model.live.map(page => with_index_names(page)) + [""]
+  requests = folders.flat_map(folder => ["{folder}/index.html", "{folder}/index.php.en"])
+  with_tool(() => {
+    for options in ["", "--exact --temporary", "--forget-before 2040-01-01"] {
+      result = run_command("export {options} -", input: input)
+      met = result.stdout.lines()
+        .flat_map(line => requests.filter(request => serve(line, request) != :no_match))
+      expect result.stderr == met.map(request => index_warning(request)).join("")
+      expect result.exit_code == 0
     }
   })
 }

@@ -1,5 +1,6 @@
 // A plain model of `export`, which tries both kinds of line at every address, and of a server that
-// obeys what it prints. Both are only for names that are spelled with letters.
+// obeys what it prints. Both are only for names that are spelled with letters, though the server
+// takes dots too.
 import ./model { Model, is_within }
 
 // Each old address, with where its page is now.
@@ -65,7 +66,7 @@ pub type Response = no_match | gone | redirect(Text)
 pub fn serve(listing: Str, request: Str) -> Response {
   for line in listing.lines() {
     parts = line.split('"').list()
-    rest = captured(parts[1].trim_prefix("^"), request) else continue
+    rest = captured(parts[1].trim_prefix("^").replace(`\.`, "."), request) else continue
     target = parts.get(3) else return :gone
     return :redirect(target.replace("$1", rest))
   }
