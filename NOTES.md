@@ -74,3 +74,5 @@
 - An address is forgotten if the last page that it held was retired before DATE. That page's date is that
   of the `retire` that removed it or its survivor, alone or with a page above.
 - A forgotten address is refused as unsafe like any other. A bad DATE is refused before the replay starts.
+- `export` prints its warnings after its lines, in their order, with each address in its one spelling. A line
+  that's left out gets none, and nor does /Index.html, since letter case matters.

@@ -86,6 +86,11 @@ address is one that was published and isn't live at the end. It's sent to where 
 - A folder line, like the last one above, also catches addresses that were never published. That carries
   unlisted files along, but may send a mistyped address to no page. `--exact` avoids that, by giving every
   old address an exact line.
+- **A line for an old index page may hide a live page.** As far as we know, Apache serves a real folder
+  such as /a by asking itself for /a/index.html (`DirectoryIndex`). A line that sends that to /a would make
+  /a loop, and a 410 would hide it. So `export` warns on standard error of each line whose address has a
+  last name that begins with `index.`, directly below a live page or the home page. It still prints the
+  line and exits with 0. Try the page above on your server before you keep that line.
 - Two kinds of address can't be exported safely: any ever published that holds `%2F`, and a live one that
   an old address leads to and that holds `$`, `\` or an escape other than `%20` and `%25`. If there are
   any, `export` prints no lines, names them all on standard error and exits with 2. So replace the file

@@ -3,6 +3,7 @@
 import ./address { Address }
 import ./export { Line }
 import ./links { Links }
+import ./tree { Tree }
 
 pub table Hazard | message: Str {
   escaped_slash  | "it holds %2F"
@@ -32,6 +33,14 @@ fn has_escaped_slash(address: Address) -> Bool { Str(address).contains("%2F") }
 fn is_unsafe_target(address: Address) -> Bool {
   rest = Str(address).replace("%20", "").replace("%25", "")
   rest.has('$') or rest.has('\\') or rest.has('%')
+}
+
+// As far as we know, Apache serves a real folder by asking itself for a page such as index.html in
+// it, and obeys a line that matches that request too.
+pub fn may_hide_page(line: Line, tree: Tree) -> Bool {
+  if not line.address.name().starts_with("index.") { return false }
+  parent = line.address.parent() else return true  // The home page is always live.
+  tree.is_live(parent)
 }
 
 pub fn listing(lines: [Line], is_temporary: Bool) -> Text {

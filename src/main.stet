@@ -115,7 +115,16 @@ fn print_export(entries: [Entry], options: ExportOptions) -> u8 {
   forgotten = if cutoff is some(date) { replay.retired_before(date) } else { Set() }
   lines = export.lines(replay.links, options.exact, forgotten)
   io.write_stdout(apache.listing(lines, options.temporary))
+  for line in lines {
+    if apache.may_hide_page(line, replay.links.tree) { warn_of_index(line.address) }
+  }
+
   0
+}
+
+fn warn_of_index(address: Address) {
+  warning = "{address}: Apache's DirectoryIndex may make this line hide the page above"
+  Log.line("oldlinks: warning: {system.unquoted_line(warning)}")
 }
 
 fn report_unsafe(unsafe: UnsafeAddresses) -> u8 {

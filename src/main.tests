@@ -787,6 +787,14 @@ test "export warns of a 410 for the home page's index" with scenarios {
   })
 }
 
+test "a warning gives the whole of a long address, in its one spelling" with scenarios {
+  ending = "é%20".repeat(1000)
+  input = dated(["publish /%69ndex%2e{ending}", "retire /index.{ending}"])
+  with_tool(() => {
+    expect run_command("export -", input: input).stderr == index_warning("/index.{ending}")
+  })
+}
+
 // Turns two of the model's names into index pages, and the others into near misses.
 fn with_index_names(text: Str) -> Text {
   text
