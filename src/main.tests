@@ -77,6 +77,29 @@ test "every command refuses a history with no operations" with scenarios {
   })
 }
 
+test "two files joined after a comment don't lose an operation" with scenarios {
+  input = dated(["publish /a"]) + "# End of the first file" + "2021-01-01 move /a /b\n"
+  with_tool(() => {
+    expect run_command("export -", input: input)
+      == refusal("line 2: the comment runs into an operation, which needs a line of its own")
+  })
+}
+
+test "an operation can be commented out" with scenarios {
+  input = """
+    2020-01-01 publish /a "A"
+    # 2021-01-01 move /a /b
+    #2021-01-01 retire /a
+    # Called off: 2021-01-01 move /a /d
+    2021-02-01 move /a /c
+
+    """
+  with_tool(() => {
+    expect run_command("rules -", input: input.replace("\n", "\r\n"))
+      == CommandResult { stdout: "/a -> /c\n" }
+  })
+}
+
 test "an operation that the Python module refuses ends the replay" with scenarios {
   with_tool(() => {
     expect run_command("rules -", input: renames + dated(["retire /a"]))
