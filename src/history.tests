@@ -136,9 +136,9 @@ test "however its lines are broken, a history is read whole or is refused" (line
 
     text.add(line.wording.words + if line.may_reuse { " reuse" } else { "" })
 
-    // With no break at all after a comment, the next operation is just commented out.
-    is_unbroken = line.ending is :space | :file_mark | :nothing
-    text.add(if line.wording == :comment and is_unbroken { "\n" } else { line.ending.characters })
+    // After a comment and a space, the next operation would look commented out on purpose.
+    is_unseen = line.wording == :comment and line.ending == :space
+    text.add(if is_unseen { "\n" } else { line.ending.characters })
   }
 
   entries = parse("{text}\n") catch failure {
@@ -151,4 +151,26 @@ test "however its lines are broken, a history is read whole or is refused" (line
   }
 
   expect entries.map(entry => "{entry.date}") == dates
+}
+
+const operations: List<Text> = [`publish /a "A"`, "move\t/a  /b", "merge /a /b reuse", "retire /a"]
+
+test "a comment that runs into an operation is refused, unless it ends with #, a space or a tab" {
+  start = each("#", " \t# The end", "# 2019-01-01 retire /x")
+  endings = List.filled_by(128, code => Char(u8(code))) + "é𝄞\u{a0}\u{3000}\u{feff}".char_list()
+  for ending in endings.filter(char => char is not '\n'..='\r') {
+    for operation in operations {
+      text = "2020-01-01 retire /z\n{start}{ending}2021-01-01 {operation}\n"
+      if ending is '#' | ' ' | '\t' {
+        expect parse(text).size == 1
+      } else {
+        expect parse(text) fails InvalidLine { line_number: 2, .. }
+      }
+    }
+  }
+}
+
+test "a comment may hold what only resembles an operation" {
+  rest = each("2021-02-30 move /a", "2021-01-01 moved /a", "2021-01-01 move to", "2021-01-01 move")
+  expect parse("# See:{rest}\n2020-01-01 retire /z\n").size == 1
 }
