@@ -32,6 +32,8 @@
   mark.
 - A comment takes a whole line. A title runs from its line's first quote to the last, so it may hold
   quotes, but it's refused if it holds a dated operation, as when a line break has been lost.
+- In a title or a comment, a dated operation is three words: one that ends with a valid date, then
+  `publish`, `move`, `merge` or `retire`, and then one that begins with `/`.
 - An address has at least one name, so the home page can't be changed or merged into. A slash at the
   end is dropped.
 - A name can't be empty. It can hold a control character, a direction mark, `"`, `#`, `*`, `?`, `/`, `%`

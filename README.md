@@ -27,6 +27,11 @@ Every line has to end with LF or CR LF. If the last one doesn't, even if it's a 
 be cut short, so every command refuses it. They also refuse one with no operations, as from a failed pipe.
 **A cut between two lines can't be seen,** since what's left looks like a complete history.
 
+If a line break is lost when files are joined, a comment can swallow an operation, as in
+`# The end2021-01-01 move /a /b`. So a comment is refused if an operation's date comes directly after any
+character but `#`, an ordinary space or a tab. That lets you comment an operation out, but **a join after
+one of those three goes unseen.**
+
 A move, a merge or a retirement includes the pages below. A line has to end with `reuse` if it puts a
 page at an address that still leads to another one. Without that word it's refused, with a list of the
 addresses that it would take.

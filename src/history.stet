@@ -28,6 +28,7 @@ pub table Problem | message: Str {
   not_utf8        | "the line isn't UTF-8"
   bad_line_break  | "expected lines that end with LF or CR LF"
   joined_lines    | "the title holds another operation, which needs a line of its own"
+  joined_comment  | "the comment runs into an operation, which needs a line of its own"
   bad_date        | "expected a date such as 2015-09-01"
   out_of_order    | "the date is earlier than the previous operation's"
   bad_operation   | `expected publish ADDRESS "TITLE", move FROM TO, merge FROM INTO or retire ADDRESS`
@@ -49,7 +50,11 @@ pub fn parse(history: [u8]) -> List<Entry> {
     text = bytes.utf8() else fail InvalidLine { line_number, problem: :not_utf8 }
     line = text.trim_prefix("\u{feff}").trim()
     if line.chars.any(is_line_break) { fail InvalidLine { line_number, problem: :bad_line_break } }
-    if line.is_empty() or line.starts_with("#") { continue }
+    if line.is_empty() { continue }
+    if line.starts_with("#") {
+      if runs_into_operation(line) { fail InvalidLine { line_number, problem: :joined_comment } }
+      continue
+    }
 
     entry = parse_entry(line, line_number) catch problem {
       fail InvalidLine { line_number, problem }
@@ -96,14 +101,27 @@ fn split_title(line: Str) -> (Str, Str?) {
 }
 
 // If the break after a publish is lost, as when files are joined, its title runs on into the next
-// line. That line's date may then be stuck to the word before it.
-fn holds_operation(title: Str) -> Bool {
-  words = title.words().list()
-  any at in 2..words.size {
-    time.Date.read(words[at - 2].last_bytes("YYYY-MM-DD".size)) is not none
+// line.
+fn holds_operation(title: Str) -> Bool { not stuck_to_operations(title).is_empty() }
+
+// An operation after `#`, a space or a tab is taken to be commented out on purpose.
+fn runs_into_operation(comment: Str) -> Bool {
+  stuck_to_operations(comment).any(stuck => not stuck.is_empty() and not stuck.ends_with("#"))
+}
+
+// For each dated operation in the text, returns the part of its first word that's before the date.
+fn stuck_to_operations(text: Str) -> List<Str> {
+  words = text.words().list()
+  var found = List<Str>()
+  for at in 2..words.size {
+    date = words[at - 2].last_bytes("YYYY-MM-DD".size)
+    is_operation = time.Date.read(date) is not none
       and words[at - 1] is "publish" | "move" | "merge" | "retire"
       and words[at].starts_with("/")
+    if is_operation { found.push(words[at - 2].trim_suffix(date)) }
   }
+
+  found
 }
 
 fn parse_address(word: Str) -> Address { Address.read(word) else fail Problem.bad_address }

@@ -164,7 +164,7 @@ test "a comment that runs into an operation is refused, unless it ends with #, a
       if ending is '#' | ' ' | '\t' {
         expect parse(text).size == 1
       } else {
-        expect parse(text) fails InvalidLine { line_number: 2, .. }
+        expect parse(text) fails InvalidLine { line_number: 2, problem: :joined_comment }
       }
     }
   }
