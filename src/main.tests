@@ -166,6 +166,26 @@ test "trace follows an address that's copied from a server's log" with scenarios
   })
 }
 
+const moved_cs = dated(["publish /cs", "move /cs /informatics"])
+
+test "a pasted soft hyphen doesn't get round reuse" with scenarios {
+  with_tool(() => {
+    expect run_command("rules -", input: moved_cs + dated(["publish /c\u{ad}s"]))
+      == refusal("line 3: expected an address such as /science/physics")
+  })
+}
+
+test "trace prints a soft hyphen and a word joiner as escapes, but not a non-joiner"
+    with scenarios {
+  stdout = ["/c%C2%ADs", "/c%E2%81%A0s", "/c\u{200c}s"]
+    .map(address => "old: {address} (not found)\nnew: {address} (not found)\n")
+    .join("")
+  with_tool(() => {
+    expect run_command("trace - /c%c2%ads /c%e2%81%a0s /c%e2%80%8cs", input: moved_cs)
+      == CommandResult { stdout }
+  })
+}
+
 test "rules prints each address in its one spelling" with scenarios {
   input = dated(["publish /%7elab", "move /~lab /r%26d%2fx"])
   with_tool(() => {
