@@ -25,6 +25,18 @@ test "no kind of space or control character is allowed, and every letter, mark a
   }
 }
 
+test "no format character for general use is allowed, except for the two joiners" {
+  for code in 0..=0x10ffff {
+    char = Char.of(u32(code)) else continue
+    if unicode.category(char).label != "Cf" { continue }
+
+    // Latin-1, General Punctuation, the Arabic direction mark and the byte-order mark.
+    is_general = code is 0..=0xff | 0x2000..=0x206f | 0x61c | 0xfeff
+    is_joiner = char is '\u{200c}' | '\u{200d}'
+    expect (Address.read("/a{char}b") is none) == (is_general and not is_joiner)
+  }
+}
+
 test "an address has a parent and a name" {
   expect Address("/a/b/c").parent() == "/a/b" and Address("/a/b/c").name() == "c"
   expect Address("/a").parent() is none and Address("/a").name() == "a"
@@ -85,6 +97,8 @@ table Piece      | spelling: Str {
   space          | "%20"
   no_break_space | "%C2%A0"
   zero_width     | "%E2%80%8B"
+  invisible      | "%C2%AD%E2%81%A0%E2%81%AF"
+  joiners        | "\u{200c}\u{200d}"
   controls       | "%00%0A"
   reserved       | "%22%23%2A%3F"
   latin_1        | "%E9"

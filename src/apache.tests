@@ -27,7 +27,7 @@ test "an escaped slash is unsafe whether its address is live, old or led to" {
 }
 
 test "a dollar, a backslash or another escape is unsafe only where an old address leads" {
-  address = each("/us$", `/a\b`, "/%22", "/%C2%A0", "/%E9", "/%20%3F", "/%25%0A")
+  address = each("/us$", `/a\b`, "/%22", "/%C2%A0", "/%C2%AD", "/%E9", "/%20%3F", "/%25%0A")
   expect unsafe_after([["/a 1"], ["/b 1"], ["{address} 1"]]) == [address]
   expect unsafe_after([["/a 1"], ["/b 1", "{address} 2"]]).is_empty()
   expect unsafe_after([["{address} 1"], ["/b 1"]]).is_empty()
