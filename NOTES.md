@@ -36,8 +36,9 @@
   `publish`, `move`, `merge` or `retire`, and then one that begins with `/`.
 - An address has at least one name, so the home page can't be changed or merged into. A slash at the
   end is dropped.
-- A name can't be empty. It can hold a control character, a direction mark, `"`, `#`, `*`, `?`, `/`, `%`
-  or a space of any kind, including a no-break or a zero-width one, only as escapes. A `+` is no space.
+- A name can't be empty. It can hold a control character, a direction mark, `"`, `#`, `*`, `?`, `/`, `%`,
+  a space of any kind, including a no-break or a zero-width one, U+00AD, U+2060 to U+2064 or U+206A to
+  U+206F only as escapes. A `+` is no space.
 - A page is published or moved only to a free address, directly below a live page or the home page.
 - In a merge, pages with the same name are merged too, at every level. The page that was already there
   keeps its title.

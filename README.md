@@ -41,8 +41,14 @@ history or after `trace`, escapes are read as the UTF-8 characters that they spe
 /études. Those for `%`, for a character that a name can't hold or for an invalid byte stay, in capitals:
 `%25`, `%20`, `%2F`, `%E9`. An address is refused if a `%` lacks its two hex digits, or a name comes out
 as `.` or `..`.
-There are two limits. Letter case matters, so /CS isn't /cs. And a letter with a combining accent differs
-from the single character, so /e%CC%81 isn't /%C3%A9, though they look alike when printed.
+
+Some invisible characters can come with pasted text, so a name holds them only as escapes, as in /c%C2%ADs.
+They're the zero-width spaces, the soft hyphen U+00AD, U+2060 to U+2064 and U+206A to U+206F.
+
+There are three limits. Letter case matters, so /CS isn't /cs. A letter with a combining accent differs
+from the single character, so /e%CC%81 isn't /%C3%A9, though they look alike when printed. And other
+invisible characters can still make two addresses look alike. They include the joiners U+200C and U+200D,
+which some languages need.
 
 **`check`** tries every address ever published against both sets of redirects, after each operation.
 It reports loops, dead ends and differing destinations as they arise, and exits with 1 if it found any.

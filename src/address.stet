@@ -13,11 +13,17 @@ fn is_all_allowed(text: Str) -> Bool { text.chars.all(is_allowed) }
 
 // `*` is kept for printing a whole-folder rule, and `"` for a title in a history.
 fn is_allowed(char: Char) -> Bool {
-  char is not '"' | '#' | '*' | '?' and not char.is_unsafe_to_print() and not is_any_space(char)
+  char is not '"' | '#' | '*' | '?'
+    and not char.is_unsafe_to_print()
+    and not char.is_space()
+    and not is_invisible(char)
 }
 
-// Unicode doesn't count its two zero-width spaces as white space.
-fn is_any_space(char: Char) -> Bool { char.is_space() or char is '\u{200b}' | '\u{feff}' }
+// The two zero-width spaces, the soft hyphen, the word joiner, the invisible math operators and the
+// deprecated format characters. Some languages need the joiners U+200C and U+200D, so those stay.
+fn is_invisible(char: Char) -> Bool {
+  char is '\u{200b}' | '\u{feff}' | '\u{ad}' | '\u{2060}'..='\u{2064}' | '\u{206a}'..='\u{206f}'
+}
 
 // Reads an address as people or browsers write it, with or without escapes or a slash at the end.
 pub fn Address.read(text: Str) -> Address? {
