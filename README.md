@@ -97,6 +97,9 @@ address is one that was published and isn't live at the end. It's sent to where 
 - A folder line, like the last one above, also catches addresses that were never published. That carries
   unlisted files along, but may send a mistyped address to no page. `--exact` avoids that, by giving every
   old address an exact line.
+- **A file is only sure of its redirect if the history publishes it,** since a folder line may come or go
+  with any operation. Publish /a and /a/s and move /a to /b, and a folder line carries /a/form.pdf along.
+  Then retire /b/s, and /a gets an exact line, so the file is no longer redirected. There's no warning.
 - **A line for an old index page may hide a live page.** As far as we know, Apache serves a real folder
   such as /a by asking itself for /a/index.html (`DirectoryIndex`). A line that sends that to /a would make
   /a loop, and a 410 would hide it. So `export` warns on standard error of each line whose address has a

@@ -613,6 +613,18 @@ test "export gives a folder one line, after those for pages that went another wa
   ])
 }
 
+test "a file is only sure of its redirect if the history publishes it" with scenarios {
+  moved = published("/a /a/s") + ["move /a /b"]
+  listed = published("/a /a/s /a/form.pdf") + ["move /a /b"]
+  with_tool(() => {
+    expect serve(exported(moved), "/a/form.pdf") == :redirect("/b/form.pdf")
+    expect serve(exported(moved + ["retire /b/s"]), "/a/form.pdf") == :no_match
+    expect serve(exported(listed + ["retire /b/s"]), "/a/form.pdf") == :redirect("/b/form.pdf")
+  })
+}
+
+fn exported(operations: [Text]) -> Text { run_command("export -", input: dated(operations)).stdout }
+
 test "once an address is reused, its old children need their own lines" with scenarios {
   operations = published("/cs /cs/apply /cs/news /cs/staff /cs/staff/list")
     + ["move /cs /inf", "publish /cs reuse", "publish /cs/apply reuse"]
