@@ -1,10 +1,7 @@
 # Notes
 
 ## Open questions about the spec
-- May `--forget-before` leave out a 410 line that's below a folder line that redirects? Its ticket says
-  to, but the line is kept, since rules 2 and 4 outrank a ticket. Without its own line, the retired
-  /botany/herbarium would be sent on to /biology/herbarium, where there's no page or some other one. If
-  rule 2 made an exception for forgotten addresses, the lines that only prevent the first could go.
+None.
 
 ## Rules that must always hold
 1. A live page always wins over a redirect from the same address.
