@@ -142,8 +142,8 @@ takes about as long as `rules`.
 
 ## What's proved
 
-A history is never accepted if its last line has no line break, or if it has no operations. No command
-prints a result or succeeds until its history has been accepted, and one that isn't gives exit code 2.
+A history is refused as it's read if its last line has no line break, or if it has no operations. Every
+command then exits with 2, and prints no result.
 
 The other proofs start from a history's operations, after it has been read. They hold whatever the Python
 module answers, as long as the replay isn't stopped. An address's page is the last one that was put there.
@@ -216,6 +216,7 @@ that check.
   the same answer.
 - Which addresses `export` refuses, which get a folder line or none, and the order of lines that can't
   match the same request.
+- Which lines `export` warns of.
 - That `--forget-before` leaves out every line that it should, and that the rest are as they were.
 
 Generated histories are compared with a plain model, including what `check` and `trace` print and their
