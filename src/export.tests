@@ -106,11 +106,11 @@ test "an export has the model's lines, and a server answers rightly by them" (st
   expect_right_export(model_after(opening + steps))
 }
 
-test "that holds after a long history too" (seed: u32) {
+test "a long history's export has the model's lines, and a server answers rightly" (seed: u32) {
   expect_right_export(model_after(long_run(seed)))
 }
 
-test "and for each way that six nested pages can be retired or follow one of two renames" {
+test "an export is right however six nested pages are retired or follow one of two renames" {
   places: List<Text> = ["", "/x", "/x/y", "/x/y/z", "/x/y/w", "/v"]
   live = places.map(place => "/b{place}") + places.map(place => "/c{place}")
   for number in 0..3.pow(places.size) {

@@ -3,7 +3,7 @@ import random
 import server/scenarios { CommandResult, run_command, start_command }
 import ./helpers { dated }
 import ./model { Model, Seed, Step, long_run, opening }
-import ./model_export { expected_export, expected_forgetting, serve }
+import ./model_export { Response, expected_export, expected_forgetting, serve }
 import ./model_report { ModelReport, new_route, old_route, with_findings_sorted }
 
 const renames = dated(["publish /a", "move /a /b", "move /b /c"])
@@ -446,14 +446,16 @@ test "check, trace and export print what the model does" (steps: List<Step>) wit
   with_tool(() => expect_model_output(opening + steps, marks_reuse: true))
 }
 
-test "they do on a long history too, and a refusal leaves what was printed" (seed: Seed)
-    with scenarios {
+test "commands match the model on a long history, and a refusal leaves what check printed" (
+  seed: Seed,
+) with scenarios {
   with_tool(() => {
     for marks_reuse in [true, false] { expect_model_output(long_run(seed), marks_reuse) }
   })
 }
 
-test "check lists what the refusal would name, in the same order" (seed: Seed) with scenarios {
+test "check lists as reused what a refusal would name, in the same order" (seed: Seed)
+    with scenarios {
   var model = Model {}, earlier = List<Text>()
   with_tool(() => {
     for step in long_run(seed) {
@@ -518,11 +520,8 @@ test "a chain is reported once it's longer than a browser will follow" with scen
   })
 }
 
-fn expect_export(command: Str, operations: [Text], lines: [Text]) {
-  expect_lines(command, dated(operations), lines)
-}
-
-fn expect_lines(command: Str, input: Str, lines: [Text]) {
+// The command has to print just these lines, with no warning.
+fn expect_export(command: Str, input: Str, lines: [Text]) {
   stdout = lines.map(line => "{line}\n").join("")
   with_tool(() => {
     expect run_command(command, input: input) == CommandResult { stdout }
@@ -538,7 +537,7 @@ test "export spells patterns and targets as Apache needs them" with scenarios {
     "move /~lab_1.html /100%2520",
     "retire /%2541",
   ]
-  expect_export("export -", operations, [
+  expect_export("export -", dated(operations), [
     `RedirectMatch 410 "^/\x2541/?$"`,
     `RedirectMatch 301 "^/~lab_1\.html/?$" "/100%20"`,
     `RedirectMatch 301 "^/\xC3\xA9\x20c\x2B\x2B/?$" "/études r&d"`,
@@ -547,14 +546,15 @@ test "export spells patterns and targets as Apache needs them" with scenarios {
 
 test "a temporary export writes 302 for the status 301, and changes nothing else" with scenarios {
   operations: List<Text> = ["publish /301", "move /301 /room301", "publish /club", "retire /club"]
-  expect_export("export --temporary -", operations, [
+  expect_export("export --temporary -", dated(operations), [
     `RedirectMatch 302 "^/301/?$" "/room301"`,
     `RedirectMatch 410 "^/club/?$"`,
   ])
 }
 
 test "export prints nothing if no address is old" with scenarios {
-  expect_export("export -", each(["publish /a"], ["publish /a", "retire /a", "publish /a"]), [])
+  input = dated(each(["publish /a"], ["publish /a", "retire /a", "publish /a"]))
+  expect_export("export -", input, [])
 }
 
 test "export reads and refuses a history as rules does" with scenarios {
@@ -602,7 +602,7 @@ test "export gives a folder one line, after those for pages that went another wa
       "merge /plants /biology",
       "retire /biology/herbarium",
     ]
-  expect_export("export -", operations, [
+  expect_export("export -", dated(operations), [
     `RedirectMatch 410 "^/biology/herbarium/?$"`,
     `RedirectMatch 301 "^/botany/garden/?$" "/garden"`,
     `RedirectMatch 410 "^/botany/herbarium/?$"`,
@@ -613,22 +613,25 @@ test "export gives a folder one line, after those for pages that went another wa
   ])
 }
 
+// What a server answers, once it has loaded the export of these operations.
+fn response_after(operations: [Text], request: Str) -> Response {
+  serve(run_command("export -", input: dated(operations)).stdout, request)
+}
+
 test "a file is only sure of its redirect if the history publishes it" with scenarios {
   moved = published("/a /a/s") + ["move /a /b"]
   listed = published("/a /a/s /a/form.pdf") + ["move /a /b"]
   with_tool(() => {
-    expect serve(exported(moved), "/a/form.pdf") == :redirect("/b/form.pdf")
-    expect serve(exported(moved + ["retire /b/s"]), "/a/form.pdf") == :no_match
-    expect serve(exported(listed + ["retire /b/s"]), "/a/form.pdf") == :redirect("/b/form.pdf")
+    expect response_after(moved, "/a/form.pdf") == :redirect("/b/form.pdf")
+    expect response_after(moved + ["retire /b/s"], "/a/form.pdf") == :no_match
+    expect response_after(listed + ["retire /b/s"], "/a/form.pdf") == :redirect("/b/form.pdf")
   })
 }
-
-fn exported(operations: [Text]) -> Text { run_command("export -", input: dated(operations)).stdout }
 
 test "once an address is reused, its old children need their own lines" with scenarios {
   operations = published("/cs /cs/apply /cs/news /cs/staff /cs/staff/list")
     + ["move /cs /inf", "publish /cs reuse", "publish /cs/apply reuse"]
-  expect_export("export -", operations, [
+  expect_export("export -", dated(operations), [
     `RedirectMatch 301 "^/cs/news/?$" "/inf/news"`,
     `RedirectMatch 301 "^/cs/staff(/.*)?$" "/inf/staff$1"`,
   ])
@@ -636,7 +639,7 @@ test "once an address is reused, its old children need their own lines" with sce
 
 test "a folder that ends up below its first address gets no line that would loop" with scenarios {
   operations = published("/a /a/x /a/y") + ["move /a /t", "publish /a reuse", "move /t /a/old"]
-  expect_export("export -", operations, [
+  expect_export("export -", dated(operations), [
     `RedirectMatch 301 "^/a/x/?$" "/a/old/x"`,
     `RedirectMatch 301 "^/a/y/?$" "/a/old/y"`,
     `RedirectMatch 301 "^/t(/.*)?$" "/a/old$1"`,
@@ -647,7 +650,7 @@ test "a retired page's address is gone even if the folder's new place has a name
     with scenarios {
   operations =
     published("/a-b /a-b/x /a /a/b") + ["retire /a/b", "move /a /z", "publish /z/b", "retire /a-b"]
-  expect_export("export -", operations, [
+  expect_export("export -", dated(operations), [
     `RedirectMatch 410 "^/a/b/?$"`,
     `RedirectMatch 301 "^/a/?$" "/z"`,
     `RedirectMatch 410 "^/a-b(/.*)?$"`,
@@ -656,7 +659,7 @@ test "a retired page's address is gone even if the folder's new place has a name
 
 test "an exact export has a line for every old address" with scenarios {
   operations = published("/cs /cs/staff /cs/club") + ["move /cs /inf", "retire /inf/club"]
-  expect_export("export --exact --temporary -", operations, [
+  expect_export("export --exact --temporary -", dated(operations), [
     `RedirectMatch 410 "^/cs/club/?$"`,
     `RedirectMatch 302 "^/cs/staff/?$" "/inf/staff"`,
     `RedirectMatch 302 "^/cs/?$" "/inf"`,
@@ -668,7 +671,7 @@ test "an exact line lets the folder line above it answer for the addresses below
     with scenarios {
   operations = published("/a /a/m /a/m/x /a/m/y")
     + ["move /a /b", "move /b/m /c", "publish /b/m reuse", "move /c/x /b/m/x", "move /c/y /b/m/y"]
-  expect_export("export -", operations, [
+  expect_export("export -", dated(operations), [
     `RedirectMatch 301 "^/a/m/?$" "/c"`,
     `RedirectMatch 301 "^/a(/.*)?$" "/b$1"`,
     `RedirectMatch 301 "^/c/x/?$" "/b/m/x"`,
@@ -688,7 +691,7 @@ test "export forgets a page retired before the date, but not one retired on it" 
     2023-06-30 retire /rowing
 
     """
-  expect_lines("export --forget-before 2020-01-01 -", input, [
+  expect_export("export --forget-before 2020-01-01 -", input, [
     `RedirectMatch 410 "^/choir/?$"`,
     `RedirectMatch 301 "^/cs/?$" "/inf"`,
     `RedirectMatch 410 "^/rowing/?$"`,
@@ -703,7 +706,7 @@ test "a retired folder is forgotten at every address that it has had" with scena
     2015-07-31 retire /antiquity
 
     """
-  expect_lines("export --forget-before 2020-01-01 -", input, [])
+  expect_export("export --forget-before 2020-01-01 -", input, [])
 }
 
 const classics = """
@@ -719,7 +722,7 @@ const classics = """
   """
 
 test "one address that isn't forgotten keeps the folder line that answers it" with scenarios {
-  expect_lines("export --forget-before 2020-01-01 -", classics, [
+  expect_export("export --forget-before 2020-01-01 -", classics, [
     `RedirectMatch 301 "^/classics/latin/?$" "/latin"`,
     `RedirectMatch 410 "^/classics(/.*)?$"`,
     `RedirectMatch 410 "^/museum/?$"`,
@@ -727,7 +730,7 @@ test "one address that isn't forgotten keeps the folder line that answers it" wi
 }
 
 test "forgetting combines with an exact, temporary export" with scenarios {
-  expect_lines("export --exact --temporary --forget-before 2020-01-01 -", classics, [
+  expect_export("export --exact --temporary --forget-before 2020-01-01 -", classics, [
     `RedirectMatch 302 "^/classics/latin/?$" "/latin"`,
     `RedirectMatch 410 "^/classics/museum/?$"`,
     `RedirectMatch 410 "^/museum/?$"`,
@@ -735,7 +738,7 @@ test "forgetting combines with an exact, temporary export" with scenarios {
 }
 
 test "a date after the history's end forgets every retired page" with scenarios {
-  expect_lines("export --forget-before 2099-01-01 -", classics, [
+  expect_export("export --forget-before 2099-01-01 -", classics, [
     `RedirectMatch 301 "^/classics/latin/?$" "/latin"`,
   ])
 }
@@ -765,7 +768,7 @@ test "a merged page is forgotten with its survivor, and an address with its last
     2023-09-01 retire /festival
 
     """
-  expect_lines("export --forget-before 2020-01-01 -", input, [
+  expect_export("export --forget-before 2020-01-01 -", input, [
     `RedirectMatch 410 "^/biology/?$"`,
     `RedirectMatch 410 "^/botany/?$"`,
     `RedirectMatch 410 "^/club/?$"`,
@@ -777,7 +780,7 @@ test "a forgotten address isn't left to a folder line that leads to a namesake o
     with scenarios {
   operations = published("/cs /cs/staff /cs/news /cs/club") + ["move /cs /inf", "retire /inf/club"]
   namesake = published(each("", "/inf/club"))
-  expect_export("export --forget-before 2099-01-01 -", operations + namesake, [
+  expect_export("export --forget-before 2099-01-01 -", dated(operations + namesake), [
     `RedirectMatch 410 "^/cs/club/?$"`,
     `RedirectMatch 301 "^/cs(/.*)?$" "/inf$1"`,
   ])
