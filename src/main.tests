@@ -1,18 +1,19 @@
-// These tests run the real main, with the real Python module, on a simulated machine.
-import random
+// These tests run the real main, with the real Python module, on a simulated machine. This file has
+// what the commands share, and scenes/ has a file for each other subject.
 import server/scenarios { CommandResult, run_command, start_command }
 import ./helpers { dated }
 import ./model { Model, Seed, Step, long_run, opening }
 import ./model_export { Response, expected_export, expected_forgetting, serve }
 import ./model_report { ModelReport, new_route, old_route, with_findings_sorted }
 
-const renames = dated(["publish /a", "move /a /b", "move /b /c"])
+pub const renames = dated(["publish /a", "move /a /b", "move /b /c"])
 
-fn with_tool(scene: fn()) {
+// The machine starts with `renames` in the file "history".
+pub fn with_tool(scene: fn()) {
   scenarios.run(main, autostart: false, files: [("history", renames)], scene)
 }
 
-fn refusal(message: Str) -> CommandResult {
+pub fn refusal(message: Str) -> CommandResult {
   CommandResult { exit_code: 2, stderr: "oldlinks: {message}\n" }
 }
 
@@ -28,75 +29,6 @@ test "a history that can't be read is refused" with scenarios {
     expect run_command("rules missing") == refusal(`"missing": no such file or folder`)
     expect run_command("rules -", input: "\nretire /a\n")
       == refusal("line 2: expected a date such as 2015-09-01")
-  })
-}
-
-fn cut_short(line_number: Int) -> CommandResult {
-  refusal(
-    "line {line_number}: the history may be cut short, "
-      + "since a complete one ends with a line break (LF or CR LF)"
-  )
-}
-
-test "a history that's cut short doesn't retire a department" with scenarios {
-  input = """
-    2009-09-01 publish /biology "Biology"
-    2009-09-01 publish /biology/herbarium "Herbarium"
-    2020-06-30 retire /biology
-    """
-  with_tool(() => { expect run_command("export -", input: input) == cut_short(3) })
-}
-
-const commands: List<Text> = ["check -", "rules -", "trace - /a", "export -"]
-
-test "every command names a last line that has no line break, before any other fault"
-    with scenarios {
-  with_tool(() => {
-    for command in commands {
-      for ending in ["2020-01-01 retire /c", "2020-01-01 retire /c\r", "# The end", " "] {
-        expect run_command(command, input: renames + ending) == cut_short(4)
-      }
-
-      expect run_command(command, input: "# Only a comment") == cut_short(1)
-      expect run_command(command, input: "retire /a\n2020") == cut_short(2)
-    }
-  })
-}
-
-test "every command refuses a history with no operations" with scenarios {
-  no_operations = refusal("the history has no operations")
-  with_tool(() => {
-    for command in commands {
-      for input in ["", "\n", "\u{feff}# 2020-01-01 retire /a\r\n \t\r\n"] {
-        expect run_command(command, input: input) == no_operations
-      }
-    }
-
-    scenarios.write_file("site.history", "# The site's history\n\n")
-    expect run_command("check site.history") == no_operations
-  })
-}
-
-test "two files joined after a comment don't lose an operation" with scenarios {
-  input = dated(["publish /a"]) + "# End of the first file" + "2021-01-01 move /a /b\n"
-  with_tool(() => {
-    expect run_command("export -", input: input)
-      == refusal("line 2: the comment runs into an operation, which needs a line of its own")
-  })
-}
-
-test "an operation can be commented out" with scenarios {
-  input = """
-    2020-01-01 publish /a "A"
-    # 2021-01-01 move /a /b
-    #2021-01-01 retire /a
-    # Called off: 2021-01-01 move /a /d
-    2021-02-01 move /a /c
-
-    """
-  with_tool(() => {
-    expect run_command("rules -", input: input.replace("\n", "\r\n"))
-      == CommandResult { stdout: "/a -> /c\n" }
   })
 }
 
@@ -132,74 +64,6 @@ test "a refusal names every address that reuse would take" with scenarios {
         + "/cs/apply still leads to the page at /informatics/apply. "
         + "To take them all over, end the line with reuse"
     )
-  })
-}
-
-const studies = dated([`publish /études "Studies"`, "move /études /studies"])
-
-test "an old address needs reuse even if it's written with escapes" with scenarios {
-  with_tool(() => {
-    expect run_command("check -", input: studies + dated(["publish /%C3%A9tudes"])) == refusal(
-      "line 3: /études still leads to the page at /studies. "
-        + "To take it over, end the line with reuse"
-    )
-  })
-}
-
-test "trace follows an address that's copied from a server's log" with scenarios {
-  command = "trace - /%C3%A9tudes /%c3%a9tude%73/ /%e9tudes /%2541 /%c3%a9%20%c2%a0%2f%7e"
-  stdout = """
-    old: /études -> /studies "Studies"
-    new: /études -> /studies "Studies"
-    old: /études -> /studies "Studies"
-    new: /études -> /studies "Studies"
-    old: /%E9tudes (not found)
-    new: /%E9tudes (not found)
-    old: /%2541 (not found)
-    new: /%2541 (not found)
-    old: /é%20%C2%A0%2F~ (not found)
-    new: /é%20%C2%A0%2F~ (not found)
-
-    """
-  with_tool(() => {
-    expect run_command(command, input: studies) == CommandResult { stdout }
-  })
-}
-
-const moved_cs = dated(["publish /cs", "move /cs /informatics"])
-
-test "a pasted soft hyphen doesn't get round reuse" with scenarios {
-  with_tool(() => {
-    expect run_command("rules -", input: moved_cs + dated(["publish /c\u{ad}s"]))
-      == refusal("line 3: expected an address such as /science/physics")
-  })
-}
-
-test "trace prints a soft hyphen and a word joiner as escapes, but not a non-joiner"
-    with scenarios {
-  stdout = ["/c%C2%ADs", "/c%E2%81%A0s", "/c\u{200c}s"]
-    .map(address => "old: {address} (not found)\nnew: {address} (not found)\n")
-    .join("")
-  with_tool(() => {
-    expect run_command("trace - /c%c2%ads /c%e2%81%a0s /c%e2%80%8cs", input: moved_cs)
-      == CommandResult { stdout }
-  })
-}
-
-test "rules prints each address in its one spelling" with scenarios {
-  input = dated(["publish /%7elab", "move /~lab /r%26d%2fx"])
-  with_tool(() => {
-    expect run_command("rules -", input: input) == CommandResult { stdout: "/~lab -> /r&d%2Fx\n" }
-  })
-}
-
-test "a broken escape, or one that spells a name of dots, makes a bad address" with scenarios {
-  advice = "expected an address such as /science/physics"
-  text = each("/a/%2e%2E", "/%%34%31")
-  with_tool(() => {
-    expect run_command("rules -", input: dated(["publish /a", "publish {text}"]))
-      == refusal("line 2: {advice}")
-    expect run_command("trace history {text}") == refusal("{text}: {advice}")
   })
 }
 
@@ -477,36 +341,6 @@ fn expect_listed_as_refused(earlier: [Text], line: Text) {
 
   report = run_command("check -", input: dated(earlier + ["{line} reuse"])).stdout
   expect report.cut_text(section).1 is some(rest) and not rest.contains("reused:")
-}
-
-// Escapes about half of the letters in a line's addresses.
-fn respelled(line: Str, edit rng: random.Rng) -> Text {
-  var text = "", in_address = false
-  for char in line.chars {
-    if char is '/' | ' ' { in_address = char == '/' }
-    is_escaped = in_address and char != '/' and rng.below(2) == 0
-    text.add(if is_escaped { "%{Int(char).hex(2)}" } else { "{char}" })
-  }
-
-  text
-}
-
-test "respelling the addresses changes no command's answer" (steps: List<Step>, seed: u32)
-    with scenarios {
-  var model = Model {}, lines = List<Text>(), rng = random.new(seed)
-  for step in opening + steps {
-    line = model.apply(step) else continue
-    _ = model.settle()
-    lines.push(line + if rng.below(2) == 0 { " reuse" } else { "" })
-  }
-
-  with_tool(() => {
-    for command in ["check -", "rules -", "export -", "trace - {model.leads_to.keys().join(" ")}"] {
-      input = dated(lines.map(line => respelled(line, edit rng)))
-      expect run_command(respelled(command, edit rng), input: input)
-        == run_command(command, input: dated(lines))
-    }
-  })
 }
 
 test "a chain is reported once it's longer than a browser will follow" with scenarios {
