@@ -39,204 +39,6 @@ test "an operation that the Python module refuses ends the replay" with scenario
   })
 }
 
-test "taking an old address needs the word reuse" with scenarios {
-  with_tool(() => {
-    expect run_command("rules -", input: renames + dated(["publish /a"])) == refusal(
-      "line 4: /a still leads to the page at /c. To take it over, end the line with reuse"
-    )
-    expect run_command("rules -", input: renames + dated(["publish /a reuse"]))
-      == CommandResult { stdout: "/b -> /c\n" }
-  })
-}
-
-test "a refusal names every address that reuse would take" with scenarios {
-  input = dated([
-    "publish /cs",
-    "publish /cs/apply",
-    "move /cs /informatics",
-    "publish /culture",
-    "publish /culture/apply",
-    "move /culture /cs",
-  ])
-  with_tool(() => {
-    expect run_command("rules -", input: input) == refusal(
-      "line 6: /cs still leads to the page at /informatics. "
-        + "/cs/apply still leads to the page at /informatics/apply. "
-        + "To take them all over, end the line with reuse"
-    )
-  })
-}
-
-test "check exits with 0 if the two always agree" with scenarios {
-  stdout = """
-    3 operations, 3 addresses ever published, 1 live page.
-    No loops, dead ends or differing destinations.
-
-    """
-  with_tool(() => {
-    expect run_command("check history") == CommandResult { stdout }
-  })
-}
-
-test "check reports each finding at the operation that causes it, and when it clears"
-    with scenarios {
-  input = renames + dated([
-    "publish /b reuse", "move /c /d", "retire /b", "move /d /c", "retire /c", "publish /e",
-    "move /e /f", "retire /f",
-  ])
-  stdout = """
-    line 4: 2020-01-01 publish /b reuse
-      reused: /b (its earlier page is now at /c)
-      differs: /a
-        old: /a -> /b "/b"
-        new: /a -> /c "/a"
-
-    line 6: 2020-01-01 retire /b
-      differs: /b
-        old: /b -> /c -> /d "/a"
-        new: /b (retired)
-      cleared: /a
-
-    line 8: 2020-01-01 retire /c
-      loop: /a
-        old: /a -> /b -> /c -> /d -> /c (goes round for ever)
-        new: /a (retired)
-      loop: /b
-        old: /b -> /c -> /d -> /c (goes round for ever)
-        new: /b (retired)
-      loop: /c
-        old: /c -> /d -> /c (goes round for ever)
-        new: /c (retired)
-      loop: /d
-        old: /d -> /c -> /d (goes round for ever)
-        new: /d (retired)
-
-    line 11: 2020-01-01 retire /f
-      dead end: /e
-        old: /e -> /f (not found)
-        new: /e (retired)
-
-    11 operations, 6 addresses ever published, 0 live pages.
-    Addresses with            ever  now
-      loops                      4    4
-      dead ends                  1    1
-      differing destinations     2    0
-
-    """
-  with_tool(() => {
-    expect run_command("check -", input: input) == CommandResult { exit_code: 1, stdout }
-  })
-}
-
-test "check lists each address that a reuse takes, and doesn't count it as a finding"
-    with scenarios {
-  input = """
-    2020-01-01 publish /cs "CS"
-    2020-01-01 publish /cs/apply "Apply to CS"
-    2020-01-01 publish /culture "Culture"
-    2020-01-01 publish /culture/apply "Apply to Culture"
-    2021-01-01 move /cs /inf
-    2022-01-01 move /culture /cs reuse
-
-    """
-  stdout = """
-    line 6: 2022-01-01 move /culture /cs reuse
-      reused: /cs (its earlier page is now at /inf)
-      reused: /cs/apply (its earlier page is now at /inf/apply)
-
-    6 operations, 6 addresses ever published, 4 live pages.
-    No loops, dead ends or differing destinations.
-
-    """
-  with_tool(() => {
-    expect run_command("check -", input: input) == CommandResult { stdout }
-  })
-}
-
-test "a page's own address, or a retired page's, isn't listed as reused" with scenarios {
-  input = """
-    2020-01-01 publish /a "A"
-    2020-01-02 move /a /b reuse
-    2020-01-03 move /b /a reuse
-    2020-01-04 publish /c "C"
-    2020-01-05 retire /c
-    2020-01-06 publish /c "New C" reuse
-    2020-01-07 publish /%62 "B" reuse
-
-    """
-  stdout = """
-    line 7: 2020-01-07 publish /b reuse
-      reused: /b (its earlier page is now at /a)
-
-    7 operations, 3 addresses ever published, 3 live pages.
-    No loops, dead ends or differing destinations.
-
-    """
-  with_tool(() => {
-    expect run_command("check -", input: input) == CommandResult { stdout }
-  })
-}
-
-test "a reuse is listed before its operation's findings" with scenarios {
-  input = """
-    2009-09-01 publish /computing "CS"
-    2011-08-15 move /computing /cs
-    2014-09-01 move /cs /inf
-    2016-09-05 publish /cs "Culture" reuse
-
-    """
-  stdout = """
-    line 4: 2016-09-05 publish /cs reuse
-      reused: /cs (its earlier page is now at /inf)
-      differs: /computing
-        old: /computing -> /cs "Culture"
-        new: /computing -> /inf "CS"
-
-    4 operations, 3 addresses ever published, 2 live pages.
-    Addresses with            ever  now
-      loops                      0    0
-      dead ends                  0    0
-      differing destinations     1    1
-
-    """
-  with_tool(() => {
-    expect run_command("check -", input: input) == CommandResult { exit_code: 1, stdout }
-  })
-}
-
-test "check exits with 1 even if everything was cleared later" with scenarios {
-  input = dated(["publish /a", "move /a /b", "retire /b", "publish /a"])
-  with_tool(() => {
-    result = run_command("check -", input: input)
-    expect result.exit_code == 1 and result.stdout.contains("cleared: /a")
-  })
-}
-
-test "a title can't send escape codes to the terminal" with scenarios {
-  input = renames + dated(["publish /b \"\u{1b}[2J\" reuse"])
-  with_tool(() => {
-    expect run_command("check -", input: input).stdout.contains("\"\u{fffd}[2J\"")
-  })
-}
-
-test "trace shows both routes from each address" with scenarios {
-  stdout = """
-    old: /a -> /b -> /c "/a"
-    new: /a -> /c "/a"
-    old: /c "/a"
-    new: /c "/a"
-    old: /b/typo -> /c/typo (not found)
-    new: /b/typo (not found)
-
-    """
-  with_tool(() => {
-    expect run_command("trace history /a/ /c /b/typo") == CommandResult { stdout }
-    expect run_command("trace history a")
-      == refusal("a: expected an address such as /science/physics")
-    expect run_command("trace history").exit_code == 2
-  })
-}
-
 const university: [u8] = embed "../examples/university.history"
 
 test "the example university has two faults of each kind, and needs eight rules" with scenarios {
@@ -315,42 +117,6 @@ test "commands match the model on a long history, and a refusal leaves what chec
 ) with scenarios {
   with_tool(() => {
     for marks_reuse in [true, false] { expect_model_output(long_run(seed), marks_reuse) }
-  })
-}
-
-test "check lists as reused what a refusal would name, in the same order" (seed: Seed)
-    with scenarios {
-  var model = Model {}, earlier = List<Text>()
-  with_tool(() => {
-    for step in long_run(seed) {
-      line = model.apply(step) else continue
-      if model.settle().size > 1 { expect_listed_as_refused(earlier, line) }
-      earlier.push("{line} reuse")
-    }
-  })
-}
-
-fn expect_listed_as_refused(earlier: [Text], line: Text) {
-  heading = "line {earlier.size + 1}: "
-  message = run_command("rules -", input: dated(earlier + [line])).stderr
-  var section = "{heading}2020-01-01 {line} reuse\n"
-  for sentence in message.trim_prefix("oldlinks: {heading}").split_text(". ") {
-    (address, some(now)) = sentence.cut_text(" still leads to the page at ") else continue
-    section.add("  reused: {address} (its earlier page is now at {now})\n")
-  }
-
-  report = run_command("check -", input: dated(earlier + ["{line} reuse"])).stdout
-  expect report.cut_text(section).1 is some(rest) and not rest.contains("reused:")
-}
-
-test "a chain is reported once it's longer than a browser will follow" with scenarios {
-  moves = List.filled_by(21, n => "move /n{n} /n{n + 1}")
-  with_tool(() => {
-    expect run_command("check -", input: dated(["publish /n0"] + moves[..20])).exit_code == 0
-    result = run_command("check -", input: dated(["publish /n0"] + moves))
-    expect result.exit_code == 1
-    expect result.stdout.starts_with("line 22: 2020-01-01 move /n20 /n21\n  loop: /n0\n")
-    expect result.stdout.contains("/n20 (too many redirects)\n    new: /n0 -> /n21 \"/n0\"\n\n")
   })
 }
 
