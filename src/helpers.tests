@@ -14,6 +14,11 @@ pub fn dated(operations: [Text]) -> Text {
     .join("")
 }
 
+// Returns a publish for each address in a list such as "/a /a/x".
+pub fn published(addresses: Str) -> List<Text> {
+  addresses.words().map(address => "publish {address}")
+}
+
 // Builds a tree from lines such as "/a 1" or "/a 1 2 3", where pages 2 and 3 were merged into 1.
 pub fn tree_of(listing: [Text]) -> Tree {
   Tree.of(listing.map(line => {

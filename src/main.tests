@@ -1,9 +1,9 @@
 // These tests run the real main, with the real Python module, on a simulated machine. This file has
 // what the commands share, and scenes/ has a file for each other subject.
 import server/scenarios { CommandResult, run_command, start_command }
-import ./helpers { dated }
+import ./helpers { dated, published }
 import ./model { Model, Seed, Step, long_run, opening }
-import ./model_export { Response, expected_export, expected_forgetting, serve }
+import ./model_export { Response, expected_export, serve }
 import ./model_report { ModelReport, new_route, old_route, with_findings_sorted }
 
 pub const renames = dated(["publish /a", "move /a /b", "move /b /c"])
@@ -121,7 +121,7 @@ test "commands match the model on a long history, and a refusal leaves what chec
 }
 
 // The command has to print just these lines, with no warning.
-fn expect_export(command: Str, input: Str, lines: [Text]) {
+pub fn expect_export(command: Str, input: Str, lines: [Text]) {
   stdout = lines.map(line => "{line}\n").join("")
   with_tool(() => {
     expect run_command(command, input: input) == CommandResult { stdout }
@@ -190,8 +190,6 @@ test "export names each unsafe address once, and the other commands accept them"
     }
   })
 }
-
-fn published(addresses: Str) -> List<Text> { addresses.words().map(address => "publish {address}") }
 
 test "export gives a folder one line, after those for pages that went another way" with scenarios {
   operations = published("/botany /botany/staff /botany/courses /botany/garden /botany/herbarium")
@@ -277,210 +275,4 @@ test "an exact line lets the folder line above it answer for the addresses below
     `RedirectMatch 301 "^/c/x/?$" "/b/m/x"`,
     `RedirectMatch 301 "^/c/y/?$" "/b/m/y"`,
   ])
-}
-
-test "export forgets a page retired before the date, but not one retired on it" with scenarios {
-  input = """
-    2010-09-01 publish /chess "Chess club"
-    2010-09-01 publish /choir "Choir"
-    2010-09-01 publish /rowing "Rowing"
-    2010-09-01 publish /cs "Computer Science"
-    2011-09-01 move /cs /inf
-    2019-12-31 retire /chess
-    2020-01-01 retire /choir
-    2023-06-30 retire /rowing
-
-    """
-  expect_export("export --forget-before 2020-01-01 -", input, [
-    `RedirectMatch 410 "^/choir/?$"`,
-    `RedirectMatch 301 "^/cs/?$" "/inf"`,
-    `RedirectMatch 410 "^/rowing/?$"`,
-  ])
-}
-
-test "a retired folder is forgotten at every address that it has had" with scenarios {
-  input = """
-    2010-09-01 publish /classics "Classics"
-    2010-09-01 publish /classics/staff "Classics staff"
-    2012-09-01 move /classics /antiquity
-    2015-07-31 retire /antiquity
-
-    """
-  expect_export("export --forget-before 2020-01-01 -", input, [])
-}
-
-const classics = """
-  2010-09-01 publish /classics "Classics"
-  2010-09-01 publish /classics/staff "Classics staff"
-  2010-09-01 publish /classics/museum "Museum"
-  2010-09-01 publish /classics/latin "Latin"
-  2014-09-01 move /classics/museum /museum
-  2014-09-01 move /classics/latin /latin
-  2015-07-31 retire /classics
-  2022-07-31 retire /museum
-
-  """
-
-test "one address that isn't forgotten keeps the folder line that answers it" with scenarios {
-  expect_export("export --forget-before 2020-01-01 -", classics, [
-    `RedirectMatch 301 "^/classics/latin/?$" "/latin"`,
-    `RedirectMatch 410 "^/classics(/.*)?$"`,
-    `RedirectMatch 410 "^/museum/?$"`,
-  ])
-}
-
-test "forgetting combines with an exact, temporary export" with scenarios {
-  expect_export("export --exact --temporary --forget-before 2020-01-01 -", classics, [
-    `RedirectMatch 302 "^/classics/latin/?$" "/latin"`,
-    `RedirectMatch 410 "^/classics/museum/?$"`,
-    `RedirectMatch 410 "^/museum/?$"`,
-  ])
-}
-
-test "a date after the history's end forgets every retired page" with scenarios {
-  expect_export("export --forget-before 2099-01-01 -", classics, [
-    `RedirectMatch 301 "^/classics/latin/?$" "/latin"`,
-  ])
-}
-
-test "a date before the history's start forgets nothing" with scenarios {
-  with_tool(() => {
-    expect run_command("export --forget-before 1900-01-01 -", input: classics)
-      == run_command("export -", input: classics)
-  })
-}
-
-test "a merged page is forgotten with its survivor, and an address with its last page"
-    with scenarios {
-  input = """
-    2010-09-01 publish /club "Chess club"
-    2010-09-01 publish /botany "Botany"
-    2010-09-01 publish /biology "Biology"
-    2010-09-01 publish /fair "Fair"
-    2011-09-01 retire /club
-    2012-09-01 merge /botany /biology
-    2013-09-01 move /fair /festival
-    2014-09-01 publish /fair "Job fair" reuse
-    2015-09-01 retire /fair
-    2016-09-01 publish /club "Film club"
-    2021-09-01 retire /club
-    2022-09-01 retire /biology
-    2023-09-01 retire /festival
-
-    """
-  expect_export("export --forget-before 2020-01-01 -", input, [
-    `RedirectMatch 410 "^/biology/?$"`,
-    `RedirectMatch 410 "^/botany/?$"`,
-    `RedirectMatch 410 "^/club/?$"`,
-    `RedirectMatch 410 "^/festival/?$"`,
-  ])
-}
-
-test "a forgotten address isn't left to a folder line that leads to a namesake or to no page"
-    with scenarios {
-  operations = published("/cs /cs/staff /cs/news /cs/club") + ["move /cs /inf", "retire /inf/club"]
-  namesake = published(each("", "/inf/club"))
-  expect_export("export --forget-before 2099-01-01 -", dated(operations + namesake), [
-    `RedirectMatch 410 "^/cs/club/?$"`,
-    `RedirectMatch 301 "^/cs(/.*)?$" "/inf$1"`,
-  ])
-}
-
-test "a bad date to forget before is refused by name" with scenarios {
-  date = each("2021-02-29", "2020-1-1", "20200101", "2020-01-01T00:00:00Z", "yesterday")
-  with_tool(() => {
-    expect run_command("export --forget-before {date} history")
-      == refusal("{date}: expected a date such as 2015-09-01")
-  })
-}
-
-test "an unsafe address is refused even if it's forgotten" with scenarios {
-  input = "2010-09-01 publish /a%2Fb \"A\"\n2011-09-01 retire /a%2Fb\n"
-  with_tool(() => {
-    expect run_command("export --forget-before 2020-01-01 -", input: input)
-      == refusal("/a%2Fb can't be exported: it holds %2F")
-  })
-}
-
-test "export forgets what the model does, in a history that spans years" (seed: Seed)
-    with scenarios {
-  var model = Model {}, input = ""
-  for at, step in long_run(seed) {
-    model.year = 2000 + at / 10
-    line = model.apply(step) else continue
-    _ = model.settle()
-    input.add("{model.year}-01-01 {line} reuse\n")
-  }
-
-  full = expected_export(model, exact_only: false)
-  with_tool(() => {
-    for year in 2000..=model.year + 1 {
-      expect run_command("export --forget-before {year}-01-01 -", input: input)
-        == CommandResult { stdout: expected_forgetting(full, model, model.forgotten_before(year)) }
-    }
-  })
-}
-
-fn index_warning(address: Str) -> Text {
-  "oldlinks: warning: {address}: Apache's DirectoryIndex may make this line hide the page above\n"
-}
-
-test "export warns of an index page that was merged into its folder" with scenarios {
-  input = dated(["publish /a", "publish /a/index.html", "merge /a/index.html /a"])
-  with_tool(() => {
-    expect run_command("export -", input: input) == CommandResult {
-      stdout: `RedirectMatch 301 "^/a/index\.html/?$" "/a"` + "\n",
-      stderr: index_warning("/a/index.html"),
-    }
-  })
-}
-
-test "export warns of a 410 for the home page's index" with scenarios {
-  input = dated(["publish /index.php", "retire /index.php"])
-  with_tool(() => {
-    expect run_command("export --exact -", input: input) == CommandResult {
-      stdout: `RedirectMatch 410 "^/index\.php/?$"` + "\n",
-      stderr: index_warning("/index.php"),
-    }
-  })
-}
-
-test "a warning gives the whole of a long address, in its one spelling" with scenarios {
-  ending = "é%20".repeat(1000)
-  input = dated(["publish /%69ndex%2e{ending}", "retire /index.{ending}"])
-  with_tool(() => {
-    expect run_command("export -", input: input).stderr == index_warning("/index.{ending}")
-  })
-}
-
-// Turns two of the model's names into index pages, and the others into near misses.
-fn with_index_names(text: Str) -> Text {
-  text
-    .replace("/ab", "/old-index.html")
-    .replace("/a", "/index")
-    .replace("/b", "/index.html")
-    .replace("/c", "/index.php.en")
-}
-
-test "export warns of just the lines that a server would meet in asking for a live page's index" (
-  seed: Seed,
-) with scenarios {
-  var model = Model {}, input = ""
-  for at, step in long_run(seed) {
-    line = model.apply(step) else continue
-    _ = model.settle()
-    input.add("{2000 + at}-01-01 {with_index_names(line)} reuse\n")
-  }
-
-  folders = model.live.map(page => with_index_names(page)) + [""]
-  requests = folders.flat_map(folder => ["{folder}/index.html", "{folder}/index.php.en"])
-  with_tool(() => {
-    for options in ["", "--exact --temporary", "--forget-before 2040-01-01"] {
-      result = run_command("export {options} -", input: input)
-      met = result.stdout.lines()
-        .flat_map(line => requests.filter(request => serve(line, request) != :no_match))
-      expect result.stderr == met.map(request => index_warning(request)).join("")
-      expect result.exit_code == 0
-    }
-  })
 }
