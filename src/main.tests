@@ -6,6 +6,19 @@ import ./helpers { dated }
 const university: [u8] = embed "../examples/university.history"
 pub const renames = dated(["publish /a", "move /a /b", "move /b /c"])
 
+// A department moves, and then one of its pages goes another way and one is retired.
+pub const scattered = """
+  2020-01-01 publish /cs "CS"
+  2020-01-02 publish /cs/staff "Staff"
+  2020-01-03 publish /cs/news "News"
+  2020-01-04 publish /cs/lab "Lab"
+  2020-01-05 publish /cs/club "Club"
+  2020-01-06 move /cs /inf
+  2020-01-07 move /inf/lab /lab
+  2020-01-08 retire /inf/club
+
+  """
+
 // The machine starts with `renames` in the file "history".
 pub fn with_tool(scene: fn()) {
   scenarios.run(main, autostart: false, files: [("history", renames)], scene)
@@ -30,11 +43,25 @@ test "rules prints the redirects for a history in a file or on standard input" w
   })
 }
 
+test "rules prints a folder's rule with its exceptions" with scenarios {
+  stdout = "/cs/* -> /inf/*\n/cs/club gone\n/cs/lab -> /lab\n/inf/lab -> /lab\n"
+  with_tool(() => {
+    expect run_command("rules -", input: scattered) == CommandResult { stdout }
+  })
+}
+
 test "a history that can't be read is refused" with scenarios {
   with_tool(() => {
     expect run_command("rules missing") == refusal(`"missing": no such file or folder`)
     expect run_command("rules -", input: "\nretire /a\n")
       == refusal("line 2: expected a date such as 2015-09-01")
+  })
+}
+
+test "a history whose dates are out of order is refused" with scenarios {
+  with_tool(() => {
+    expect run_command("rules -", input: "2020-01-02 publish /a \"A\"\n2020-01-01 move /a /b\n")
+      == refusal("line 2: the date is earlier than the previous operation's")
   })
 }
 

@@ -1,7 +1,7 @@
 // Which 410 lines `export --forget-before` leaves out, and which it has to keep.
 import server/scenarios { CommandResult, run_command }
 import /src/helpers { dated, published }
-import /src/main { expect_export, refusal, with_tool }
+import /src/main { expect_export, refusal, scattered, with_tool }
 import /src/model { Model, Seed, long_run }
 import /src/model_export { expected_export, expected_forgetting }
 
@@ -109,6 +109,16 @@ test "a forgotten address isn't left to a folder line that leads to a namesake o
   expect_export("export --forget-before 2099-01-01 -", dated(operations + namesake), [
     `RedirectMatch 410 "^/cs/club/?$"`,
     `RedirectMatch 301 "^/cs(/.*)?$" "/inf$1"`,
+  ])
+}
+
+test "a forgotten page keeps its 410 only at the address that's below a redirecting folder"
+    with scenarios {
+  expect_export("export --forget-before 2030-01-01 -", scattered, [
+    `RedirectMatch 410 "^/cs/club/?$"`,
+    `RedirectMatch 301 "^/cs/lab/?$" "/lab"`,
+    `RedirectMatch 301 "^/cs(/.*)?$" "/inf$1"`,
+    `RedirectMatch 301 "^/inf/lab/?$" "/lab"`,
   ])
 }
 

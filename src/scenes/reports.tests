@@ -1,7 +1,7 @@
 // What `check` and `trace` print about the old redirects and the new.
 import server/scenarios { CommandResult, run_command }
 import /src/helpers { dated }
-import /src/main { refusal, renames, with_tool }
+import /src/main { refusal, renames, scattered, with_tool }
 
 test "check exits with 0 if the two always agree" with scenarios {
   stdout = """
@@ -72,6 +72,61 @@ test "check exits with 1 even if everything was cleared later" with scenarios {
   })
 }
 
+test "check reports a loop once a page that moved there and back is retired" with scenarios {
+  input = """
+    2020-01-01 publish /a "A"
+    2020-01-02 move /a /b
+    2020-01-03 move /b /a
+    2020-01-04 retire /a
+
+    """
+  stdout = """
+    line 4: 2020-01-04 retire /a
+      loop: /a
+        old: /a -> /b -> /a (goes round for ever)
+        new: /a (retired)
+      loop: /b
+        old: /b -> /a -> /b (goes round for ever)
+        new: /b (retired)
+
+    4 operations, 2 addresses ever published, 0 live pages.
+    Addresses with            ever  now
+      loops                      2    2
+      dead ends                  0    0
+      differing destinations     0    0
+
+    """
+  with_tool(() => {
+    expect run_command("check -", input: input) == CommandResult { exit_code: 1, stdout }
+  })
+}
+
+test "a refused operation leaves what check has printed, with no summary" with scenarios {
+  input = """
+    2020-01-01 publish /a "A"
+    2020-01-02 move /a /b
+    2020-01-03 retire /b
+    2020-01-04 publish /a "New A"
+    2020-01-05 move /a /a/old
+
+    """
+  stdout = """
+    line 3: 2020-01-03 retire /b
+      dead end: /a
+        old: /a -> /b (not found)
+        new: /a (retired)
+
+    line 4: 2020-01-04 publish /a
+      cleared: /a
+
+
+    """
+  stderr = "oldlinks: line 5: /a can't go inside itself\n"
+  with_tool(() => {
+    expect run_command("check -", input: input) == CommandResult { exit_code: 2, stdout, stderr }
+  })
+}
+
 test "a chain is reported once it's longer than a browser will follow" with scenarios {
   moves = List.filled_by(21, n => "move /n{n} /n{n + 1}")
   with_tool(() => {
@@ -105,5 +160,45 @@ test "trace shows both routes from each address" with scenarios {
     expect run_command("trace history a")
       == refusal("a: expected an address such as /science/physics")
     expect run_command("trace history").exit_code == 2
+  })
+}
+
+test "trace redirects an address that was never published only if its target is live"
+    with scenarios {
+  input = scattered + "2021-01-01 publish /inf/jobs \"Jobs\"\n"
+  stdout = """
+    old: /cs/club -> /inf/club (not found)
+    new: /cs/club (retired)
+    old: /cs/typo -> /inf/typo (not found)
+    new: /cs/typo (not found)
+    old: /cs/jobs -> /inf/jobs "Jobs"
+    new: /cs/jobs -> /inf/jobs "Jobs"
+
+    """
+  with_tool(() => {
+    expect run_command("trace - /cs/club /cs/typo /cs/jobs", input: input)
+      == CommandResult { stdout }
+  })
+}
+
+test "trace follows a page that takes its parent's address in a merge" with scenarios {
+  input = """
+    2020-01-01 publish /a "School"
+    2020-01-02 publish /a/b "Department"
+    2020-01-03 publish /a/b/b "Group"
+    2020-01-04 merge /a/b /a reuse
+
+    """
+  stdout = """
+    old: /a/b/b -> /a/b "Group"
+    new: /a/b/b -> /a/b "Group"
+    old: /a/b "Group"
+    new: /a/b "Group"
+    old: /a "School"
+    new: /a "School"
+
+    """
+  with_tool(() => {
+    expect run_command("trace - /a/b/b /a/b /a", input: input) == CommandResult { stdout }
   })
 }
