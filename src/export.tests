@@ -1,7 +1,7 @@
 import random
 import ./apache
 import ./helpers { links_after }
-import ./model { Model, Name, Step, long_run, opening }
+import ./model { Model, Name, Step, long_run, model_after, opening }
 import ./model_export { expected_export, expected_forgetting, serve }
 
 test "each old address gets a line, and a reused one gets none" {
@@ -90,16 +90,6 @@ fn expect_end(listing: Str, start: Text) {
     hops += 1
     expect hops <= start.count("/")
   }
-}
-
-fn model_after(steps: [Step]) -> Model {
-  var model = Model {}
-  for step in steps {
-    _ = model.apply(step)
-    _ = model.settle()
-  }
-
-  model
 }
 
 test "an export has the model's lines, and a server answers rightly by them" (steps: List<Step>) {

@@ -24,6 +24,20 @@ pub data Model {
   old_redirects: Map<Text, Text> = Map(),
   year: Int = 2020,
   retired_in: Map<Text, Int> = Map(),  // The year in which each address last lost its page.
+  changes: List<Change> = [],
+}
+
+// A step that the model has applied.
+pub data Change {
+  year: Int,
+  line: Text,                 // As in a history, but with no date and no `reuse`.
+  taken: List<(Text, Text)>,  // The addresses that it took from live pages, and where each led.
+}
+
+pub fn Change.with_reuse(self) -> Text { "{@line} reuse" }
+
+pub fn Change.with_reuse_if_needed(self) -> Text {
+  if @taken.is_empty() { @line } else { @with_reuse() }
 }
 
 pub fn is_within(path: Str, folder: Str) -> Bool { "{path}/".starts_with("{folder}/") }
@@ -54,8 +68,17 @@ fn Model.relocate(edit self, from: Str, to: Str?) {
   @old_redirects[from] = folder
 }
 
-// Returns the step as a line of a history, or none if the tree can't take it.
-pub fn Model.apply(edit self, step: Step) -> Text? {
+// Returns none, and changes nothing, if the tree doesn't allow the step.
+pub fn Model.apply(edit self, step: Step) -> Change? {
+  line = try @change_tree(step)
+  taken = @settle()
+  change = Change { year: @year, line, taken }
+  @changes.push(change)
+  change
+}
+
+// Returns the step as a line of a history.
+fn Model.change_tree(edit self, step: Step) -> Text? {
   if @live.is_empty() and step is not :publish(_, _) { return none }
   match step {
     :publish(below, name) => {
@@ -90,13 +113,36 @@ pub fn Model.apply(edit self, step: Step) -> Text? {
 
 // Gives each live page its own address. Returns those that this took from other live pages, each
 // with where it led.
-pub fn Model.settle(edit self) -> List<(Text, Text)> {
+fn Model.settle(edit self) -> List<(Text, Text)> {
   taken = @leads_to.filter_map((path, destination) => {
     if destination is some(now) and now != path and @live.has(path) { (path, now) } else { none }
   })
 
   for path in @live { @leads_to[path] = path }
   taken
+}
+
+pub fn model_after(steps: [Step]) -> Model {
+  var model = Model {}
+  for step in steps { _ = model.apply(step) }
+  model
+}
+
+pub const first_year = 2000
+
+pub fn model_over_years(steps: [Step], steps_per_year: Int) -> Model {
+  var model = Model {}
+  for at, step in steps {
+    model.year = first_year + at / steps_per_year
+    _ = model.apply(step)
+  }
+
+  model
+}
+
+// Every line ends with `reuse`, whether or not it takes an address.
+pub fn Model.history(self) -> Text {
+  @changes.map(change => "{change.year}-01-01 {change.with_reuse()}\n").join("")
 }
 
 pub fn Model.old_addresses(self) -> List<(Text, Text?)> {

@@ -36,13 +36,9 @@ fn expect_refusal(lines: [Text], taken: [(Text, Text)]) {
 fn expect_agreement_throughout(steps: [Step]) {
   var model = Model {}, replay = Replay.new(), lines = List<Text>()
   for step in steps {
-    var line = model.apply(step) else continue
-    taken = model.settle()
-    if not taken.is_empty() {
-      expect_refusal(lines + [line], taken)
-      line.add(" reuse")
-    }
-
+    change = model.apply(step) else continue
+    if not change.taken.is_empty() { expect_refusal(lines + [change.line], change.taken) }
+    line = change.with_reuse_if_needed()
     _ = replay.apply(history.parse(dated([line]))[0])
     lines.push(line)
     expect_agreement(replay, model)

@@ -1,4 +1,4 @@
-import ./model { Model, Name, is_within, long_run }
+import ./model { Name, long_run, model_after }
 import ./shortest_table { Move, fewest_rules }
 
 // Each move is written as "/from /to", or as "/from" alone if the page was retired.
@@ -109,13 +109,7 @@ fn expect_shortest(moves: [Move]) {
 }
 
 test "the table that a history leaves is as short as it can be" (seed: u32) {
-  var model = Model {}
-  for step in long_run(seed) {
-    _ = model.apply(step)
-    _ = model.settle()
-  }
-
-  expect_shortest(model.old_addresses())
+  expect_shortest(model_after(long_run(seed)).old_addresses())
 }
 
 // A folder that went somewhere or was retired, and the pages below it that shared its fate.

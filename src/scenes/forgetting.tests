@@ -2,7 +2,7 @@
 import server/scenarios { CommandResult, run_command }
 import /src/helpers { dated, published }
 import /src/main { expect_export, refusal, scattered, with_tool }
-import /src/model { Model, Seed, long_run }
+import /src/model { Seed, first_year, long_run, model_over_years }
 import /src/model_export { expected_export, expected_forgetting }
 
 const classics = """
@@ -140,17 +140,11 @@ test "an unsafe address is refused even if it's forgotten" with scenarios {
 
 test "export forgets what the model does, in a history that spans years" (seed: Seed)
     with scenarios {
-  var model = Model {}, input = ""
-  for at, step in long_run(seed) {
-    model.year = 2000 + at / 10
-    line = model.apply(step) else continue
-    _ = model.settle()
-    input.add("{model.year}-01-01 {line} reuse\n")
-  }
-
+  model = model_over_years(long_run(seed), steps_per_year: 10)
+  input = model.history()
   full = expected_export(model, exact_only: false)
   with_tool(() => {
-    for year in 2000..=model.year + 1 {
+    for year in first_year..=model.year + 1 {
       expect run_command("export --forget-before {year}-01-01 -", input: input)
         == CommandResult { stdout: expected_forgetting(full, model, model.forgotten_before(year)) }
     }

@@ -10,15 +10,14 @@ import /src/model_report { ModelReport, new_route, old_route, with_findings_sort
 fn expect_model_output(steps: [Step], marks_reuse: Bool) {
   var model = Model {}, expected = ModelReport {}, lines = List<Text>()
   for step in steps {
-    var line = model.apply(step) else continue
-    taken = model.settle()
-    if not taken.is_empty() {
-      if not marks_reuse { return expect_check(lines + [line], 2, expected.text) }
-      line.add(" reuse")
+    change = model.apply(step) else continue
+    if not marks_reuse and not change.taken.is_empty() {
+      return expect_check(lines + [change.line], 2, expected.text)
     }
 
+    line = change.with_reuse_if_needed()
     lines.push(line)
-    expected.add(line, taken, model)
+    expected.add(line, change.taken, model)
   }
 
   exit_code: u8 = if expected.is_clean() { 0 } else { 1 }

@@ -2,7 +2,7 @@
 import server/scenarios { CommandResult, run_command }
 import /src/helpers { dated }
 import /src/main { refusal, renames, with_tool }
-import /src/model { Model, Seed, long_run }
+import /src/model { Seed, long_run, model_after }
 
 fn expect_listed_as_refused(earlier: [Text], line: Text) {
   heading = "line {earlier.size + 1}: "
@@ -123,12 +123,11 @@ test "a reuse is listed before its operation's findings" with scenarios {
 
 test "check lists as reused what a refusal would name, in the same order" (seed: Seed)
     with scenarios {
-  var model = Model {}, earlier = List<Text>()
+  var earlier = List<Text>()
   with_tool(() => {
-    for step in long_run(seed) {
-      line = model.apply(step) else continue
-      if model.settle().size > 1 { expect_listed_as_refused(earlier, line) }
-      earlier.push("{line} reuse")
+    for change in model_after(long_run(seed)).changes {
+      if change.taken.size > 1 { expect_listed_as_refused(earlier, change.line) }
+      earlier.push(change.with_reuse())
     }
   })
 }

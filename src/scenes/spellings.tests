@@ -3,7 +3,7 @@ import random
 import server/scenarios { CommandResult, run_command }
 import /src/helpers { dated }
 import /src/main { refusal, with_tool }
-import /src/model { Model, Step, opening }
+import /src/model { Step, model_after, opening }
 
 const studies = dated([`publish /études "Studies"`, "move /études /studies"])
 const moved_cs = dated(["publish /cs", "move /cs /informatics"])
@@ -86,13 +86,10 @@ test "a broken escape, or one that spells a name of dots, makes a bad address" w
 
 test "respelling the addresses changes no command's answer" (steps: List<Step>, seed: u32)
     with scenarios {
-  var model = Model {}, lines = List<Text>(), rng = random.new(seed)
-  for step in opening + steps {
-    line = model.apply(step) else continue
-    _ = model.settle()
-    lines.push(line + if rng.below(2) == 0 { " reuse" } else { "" })
-  }
-
+  model = model_after(opening + steps)
+  var rng = random.new(seed)
+  lines =
+    model.changes.map(change => if rng.below(2) == 0 { change.with_reuse() } else { change.line })
   with_tool(() => {
     for command in ["check -", "rules -", "export -", "trace - {model.leads_to.keys().join(" ")}"] {
       input = dated(lines.map(line => respelled(line, edit rng)))

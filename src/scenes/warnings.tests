@@ -2,7 +2,7 @@
 import server/scenarios { CommandResult, run_command }
 import /src/helpers { dated }
 import /src/main { with_tool }
-import /src/model { Model, Seed, long_run }
+import /src/model { Seed, long_run, model_over_years }
 import /src/model_export { serve }
 
 fn index_warning(address: Str) -> Text {
@@ -49,13 +49,8 @@ test "a warning gives the whole of a long address, in its one spelling" with sce
 test "export warns of just the lines that a server would meet in asking for a live page's index" (
   seed: Seed,
 ) with scenarios {
-  var model = Model {}, input = ""
-  for at, step in long_run(seed) {
-    line = model.apply(step) else continue
-    _ = model.settle()
-    input.add("{2000 + at}-01-01 {with_index_names(line)} reuse\n")
-  }
-
+  model = model_over_years(long_run(seed), steps_per_year: 1)
+  input = with_index_names(model.history())
   folders = model.live.map(page => with_index_names(page)) + [""]
   requests = folders.flat_map(folder => ["{folder}/index.html", "{folder}/index.php.en"])
   with_tool(() => {
