@@ -16,7 +16,7 @@ test spell_target {
 }
 
 fn unsafe_after(listings: [List<Text>]) -> List<Text> {
-  links = links_after(listings)
+  links = links_after(listings, may_reuse: true)
   refuse_unsafe(links) catch e { return e.hazards.map((address, _) => "{address}") }
   []
 }

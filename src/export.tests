@@ -5,7 +5,8 @@ import ./model { Model, Name, Step, long_run, model_after, opening }
 import ./model_export { expected_export, expected_forgetting, serve }
 
 test "each old address gets a line, and a reused one gets none" {
-  expect lines(links_after([["/a 1", "/b 2", "/c 3"], ["/d 1", "/b 4", "/e 2"]]), each(true, false))
+  links = links_after([["/a 1", "/b 2", "/c 3"], ["/d 1", "/b 4", "/e 2"]], may_reuse: true)
+  expect lines(links, each(true, false))
     == [Line { address: "/a", target: "/d" }, Line { address: "/c", target: none }]
 }
 
@@ -14,12 +15,13 @@ test "lines are sorted name by name, on the one spelling, with an address after 
     "/B", "/a/b/c", "/a/b", "/a/b!", "/a", "/a!", "/a%20", "/a-b/a", "/a-b", "/a0", "/z", "/é",
   ]
   pages = List.filled_by(sorted.size, at => "{sorted[at]} {at}")
-  expect lines(links_after([pages.sorted(), []]), exact_only: true).map(line => "{line.address}")
-    == sorted
+  links = links_after([pages.sorted(), []], may_reuse: true)
+  expect lines(links, exact_only: true).map(line => "{line.address}") == sorted
 }
 
 test "no folder line hides a live page, even one that's left below an old address" {
-  links = links_after([["/a 1", "/a/x 2", "/a/x/y 3"], ["/b 1", "/b/x 2", "/a/x/y 3"]])
+  links =
+    links_after([["/a 1", "/a/x 2", "/a/x/y 3"], ["/b 1", "/b/x 2", "/a/x/y 3"]], may_reuse: true)
   expect lines(links, exact_only: false)
     == [Line { address: "/a/x", target: "/b/x" }, Line { address: "/a", target: "/b" }]
 }
@@ -29,17 +31,20 @@ fn forgetting(links: Links, ids: [Int]) -> List<Line> {
 }
 
 test "a 410 folder line goes only when all the addresses that it answers are forgotten" {
-  links = links_after([["/a 1", "/a/x 2", "/a/x/y 3"], []])
+  links = links_after([["/a 1", "/a/x 2", "/a/x/y 3"], []], may_reuse: true)
   expect forgetting(links, each([1, 2], [1, 3], [2, 3]))
     == [Line { address: "/a", target: none, is_folder: true }]
   expect forgetting(links, [1, 2, 3]).is_empty()
 }
 
 test "a 410 line stays below a redirecting folder line, and doesn't keep one that's above both" {
-  links = links_after([
-    ["/a 1", "/a/m 2", "/a/m/x 3", "/a/m/y 4", "/a/z 5", "/a/m/w 6"],
-    ["/m 2", "/m/x 3", "/m/w 6"],
-  ])
+  links = links_after(
+    [
+      ["/a 1", "/a/m 2", "/a/m/x 3", "/a/m/y 4", "/a/z 5", "/a/m/w 6"],
+      ["/m 2", "/m/x 3", "/m/w 6"],
+    ],
+    may_reuse: true,
+  )
   kept: List<Line> = [
     Line { address: "/a/m/y", target: none },
     Line { address: "/a/m", target: "/m", is_folder: true },
@@ -56,7 +61,8 @@ fn links_of(model: Model) -> Links {
     earlier.push(["{path} {model.live.find_where(page => page == now) else retired}"])
   }
 
-  links_after(earlier + [List.filled_by(model.live.size, id => "{model.live[id]} {id}")])
+  live = List.filled_by(model.live.size, id => "{model.live[id]} {id}")
+  links_after(earlier + [live], may_reuse: true)
 }
 
 fn expect_right_export(model: Model) {

@@ -29,8 +29,8 @@ pub fn tree_of(listing: [Text]) -> Tree {
 }
 
 // The links of a site that had each of these trees in turn, written as for `tree_of`.
-pub fn links_after(listings: [List<Text>]) -> Links {
+pub fn links_after(listings: [List<Text>], may_reuse: Bool) -> Links {
   var links = Links.new()
-  for listing in listings { _ = links.update(tree_of(listing), may_reuse: true) }
+  for listing in listings { _ = links.update(tree_of(listing), may_reuse) }
   links
 }

@@ -1,4 +1,4 @@
-import ./helpers { dated, tree_of }
+import ./helpers { dated, links_after, tree_of }
 import ./history
 
 const bio: List<Text> = ["/bio 1", "/bio/x 2 3"]
@@ -6,9 +6,7 @@ const biology: List<Text> = ["/biology 4", "/biology/x 5"]
 
 // The site has the pages above, and page 6 has been retired.
 fn accepts(line: Text, listing: [Text]) -> Bool {
-  var links = Links.new()
-  _ = links.update(tree_of(bio + biology + ["/old 6"]), may_reuse: false)
-  _ = links.update(tree_of(bio + biology), may_reuse: false)
+  links = links_after([bio + biology + ["/old 6"], bio + biology], may_reuse: false)
   is_right(links, history.parse(dated([line]))[0].operation, tree_of(listing))
 }
 
@@ -54,8 +52,7 @@ test "in a merge, a page keeps its number if it has no namesake" {
 }
 
 test "a page that the merge also moves isn't a namesake" {
-  var links = Links.new()
-  _ = links.update(tree_of(["/a 1", "/a/b 2", "/a/b/b 3 4"]), may_reuse: false)
+  links = links_after([["/a 1", "/a/b 2", "/a/b/b 3 4"]], may_reuse: false)
   expect is_right(links, :merge("/a/b", "/a"), tree_of(["/a 1 2", "/a/b 3 4"]))
   expect not is_right(links, :merge("/a/b", "/a"), tree_of(["/a 1 2", "/a/b 4 3"]))
 }
