@@ -1,4 +1,4 @@
-// Decides which old addresses get a folder line in an export. Unlike a rule in folder_plan.stet,
+// Decides which old addresses get a folder line in an export. Unlike a rule in rules_plan.stet,
 // such a line has to give its own address's answer, so the only question is whether to have it.
 //
 // Going up the tree, each address works out how many lines it would save under each choice,

@@ -63,7 +63,7 @@ pub fn Links.destination(self, address: Address) -> Address? {
 }
 
 // Returns each address that was published and isn't live, with where its page is now.
-pub fn Links.old_addresses(self) -> Targets { destinations(@owners, @tree) }
+pub fn Links.old_addresses(self) -> Targets { find_old_addresses(@owners, @tree) }
 
 // Brings the redirects up to date with the tree that an operation has left.
 pub fn Links.update(edit self, take tree: Tree, may_reuse: Bool) -> Taken {
@@ -99,7 +99,7 @@ pub fn Links.update(edit self, take tree: Tree, may_reuse: Bool) -> Taken {
   taken = taken_addresses(@owners, tree)
   if not may_reuse and not taken.is_empty() { fail AddressesInUse { leads_to: taken } }
   for address, id in tree.ids { @owners[address] = id }
-  @rules = Rules.covering(destinations(@owners, tree))
+  @rules = Rules.covering(find_old_addresses(@owners, tree))
   @tree = tree
   taken
 }
@@ -131,7 +131,7 @@ fn taken_addresses(owners: Map<Address, PageId>, tree: Tree) -> Taken {
   taken
 }
 
-fn destinations(owners: Map<Address, PageId>, tree: Tree) -> Targets {
+fn find_old_addresses(owners: Map<Address, PageId>, tree: Tree) -> Targets {
   claim every address, id in owners {
     tree.ids.has(address) or (result.has(address) and result[address] == tree.addresses.get(id))
   }

@@ -5,8 +5,8 @@ import ./history { Operation }
 import ./links { Links }
 import ./tree { Tree }
 
-// The operation takes the page that was at `was` to `now`, which is none if it retires the page.
-pub spec fn takes(operation: Operation, was: Address, now: Address?) -> Bool {
+// The operation carries the page that was at `was` to `now`, which is none if it retires the page.
+pub spec fn carries(operation: Operation, was: Address, now: Address?) -> Bool {
   opaque
   match operation {
     :move(from, to) | :merge(from, to) if lies_in(was, from) =>
@@ -17,7 +17,7 @@ pub spec fn takes(operation: Operation, was: Address, now: Address?) -> Bool {
 }
 
 fn place_after(operation: Operation, address: Address) -> Address? {
-  claim takes(operation, address, result)
+  claim carries(operation, address, result)
 
   match operation {
     :publish(_, _) => address
@@ -38,7 +38,7 @@ pub fn is_right(before: Links, operation: Operation, after: Tree) -> Bool {
 
 fn places_every_page(before: Tree, operation: Operation, after: Tree) -> Bool {
   claim if result {
-    every id, was in before.addresses { takes(operation, was, after.addresses.get(id)) }
+    every id, was in before.addresses { carries(operation, was, after.addresses.get(id)) }
   }
 
   every id, address in before.addresses {
@@ -55,7 +55,7 @@ fn keeps_numbers(before: Tree, operation: Operation, after: Tree) -> Bool {
   true
 }
 
-// Whether a merge takes the page at `address` to one that stays where it is, and so absorbs it.
+// Whether a merge carries the page at `address` to one that stays where it is, and so absorbs it.
 fn meets_namesake(before: Tree, operation: Operation, address: Address, now: Address) -> Bool {
   :merge(from, _) = operation else return false
   address.is_within(from) and before.is_live(now) and not now.is_within(from)

@@ -5,7 +5,7 @@ import ./audit { Findings }
 import ./history { Entry }
 import ./links { AddressesInUse, Links, Taken }
 import ./old_site { PageId, Refused, Site }
-import ./outcome { takes }
+import ./outcome { carries }
 import ./tree { Tree }
 
 pub type Replay {
@@ -35,12 +35,12 @@ pub fn Replay.of(entries: [Entry]) -> Replay {
 // A refusal ends the replay. The Python module has no undo, so its tree may be a step ahead by
 // then.
 pub fn Replay.apply(edit self, entry: Entry) -> Taken {
-  // Each link goes where the operation takes its page, unless its address is reused on purpose. A
+  // Each link goes where the operation carries its page, unless its address is reused on purpose. A
   // link to a retired page reaches only a page that's put at that very address.
   claim if succeeds {
     every link, _ in old @links.owners {
       if (old @links).destination(link) is some(was) {
-        takes(entry.operation, was, @links.destination(link))
+        carries(entry.operation, was, @links.destination(link))
           or (entry.may_reuse and @links.answer(link) == :page)
       } else {
         @links.answer(link) is not :redirect(_)
@@ -87,7 +87,7 @@ pub fn Replay.apply(edit self, entry: Entry) -> Taken {
   claim if succeeds and entry.operation is :publish(address, _) { @links.tree.ids.has(address) }
   claim if succeeds {
     every was, id in old @links.tree.ids {
-      takes(entry.operation, was, @links.tree.addresses.get(id))
+      carries(entry.operation, was, @links.tree.addresses.get(id))
     }
   }
 
@@ -100,7 +100,7 @@ pub fn Replay.apply(edit self, entry: Entry) -> Taken {
     prove every id, was in (old @links).tree.addresses {
       retired.has(id) == not @links.tree.addresses.has(id)
     } by {
-      unfold takes(entry.operation, was, @links.tree.addresses.get(id))
+      unfold carries(entry.operation, was, @links.tree.addresses.get(id))
     }
 
     for at, id in retired {

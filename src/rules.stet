@@ -1,7 +1,7 @@
 // The new table of redirects. An exact rule wins over a whole-folder rule, and a deeper folder's
 // over a shallower one's, so their order doesn't matter.
 import ./address { Address, is_moved, lies_in }
-import ./folder_plan
+import ./rules_plan
 
 // Where each of some addresses leads. None means that it's gone, and mustn't be redirected.
 pub type Targets = Map<Address, Address?>
@@ -11,14 +11,14 @@ pub data Rules {
   folders: Targets = Map(),  // Each of these covers its own address, and all that's below it.
 }
 
-// Returns rules that send each old address straight to its destination.
-pub fn Rules.covering(destinations: Targets) -> Rules {
-  claim every address, destination in destinations { result.target(address) == destination }
+// Returns rules that send each old address straight to its target.
+pub fn Rules.covering(old_addresses: Targets) -> Rules {
+  claim every address, target in old_addresses { result.target(address) == target }
 
-  folders = folder_plan.plan(destinations)
+  folders = rules_plan.plan(old_addresses)
   var exact = Map<Address, Address?>()
-  for address, destination in destinations {
-    if target_by_folder(folders, address) != destination { exact[address] = destination }
+  for address, target in old_addresses {
+    if target_by_folder(folders, address) != target { exact[address] = target }
   }
 
   Rules { exact, folders }

@@ -3,12 +3,12 @@ import ./shortest_table { Move, fewest_rules }
 
 // Each move is written as "/from /to", or as "/from" alone if the page was retired.
 fn rules_for(moves: [Text]) -> List<Text> {
-  destinations = Map.of(moves, line => {
+  old_addresses = Map.of(moves, line => {
     (from, to) = line.cut(' ')
     (Address(from), to.map(text => Address(text)))
   })
 
-  Rules.covering(destinations).listing().lines().map(line => Text(line))
+  Rules.covering(old_addresses).listing().lines().map(line => Text(line))
 }
 
 test "a page that moved alone gets an exact rule, and a retired one gets none" {

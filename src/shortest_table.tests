@@ -1,5 +1,5 @@
 // Finds how short a table of rules can be, by trying every useful rule at every folder. It shares
-// nothing with folder_plan.stet, whose votes it checks.
+// nothing with rules_plan.stet, whose votes it checks.
 import ./model { is_within }
 
 // An old address, and where it has to lead.

@@ -1,7 +1,7 @@
 // Decides where a whole-folder rule is better than exact ones, so that there are as few rules as
 // possible in all.
 //
-// Each old address votes for the rename that would take it to its page. Going up the tree, each
+// Each old address votes for the rename that would send it to its page. Going up the tree, each
 // folder passes on one vote for each of its own favorites. Going down again, a folder gets a rule
 // if its favorite beats the rule that it inherits. This is how routing tables are compressed.
 //
@@ -18,11 +18,11 @@ data Folder {
   in_force: Choice = :gone,  // What the nearest rule at this folder or above it does.
 }
 
-pub fn plan(destinations: Targets) -> Targets {
+pub fn plan(old_addresses: Targets) -> Targets {
   var folders = Map<Address, Folder>()
-  for address, destination in destinations {
+  for address, target in old_addresses {
     add_with_ancestors(edit folders, address)
-    folders[address].votes.increment(choice_for(address, destination))
+    folders[address].votes.increment(choice_for(address, target))
   }
 
   parents_first = folders.keys().sorted_by(address => Str(address).size)
