@@ -3,6 +3,7 @@
 import ./address { Address, is_moved, lies_in }
 import ./history { Operation }
 import ./links { Links }
+import ./old_site { PageId }
 import ./tree { Tree }
 
 // The operation carries the page that was at `was` to `now`, which is none if it retires the page.
@@ -28,6 +29,18 @@ fn place_after(operation: Operation, address: Address) -> Address? {
     }
     :retire(folder) => if address.is_within(folder) { none } else { address }
   }
+}
+
+pub fn retired_pages(before: Tree, operation: Operation) -> List<PageId> {
+  // They're just the pages that the operation leaves with no address.
+  claim every id in result { before.addresses.has(id) }
+  claim every id, was in before.addresses {
+    every now: Address? {
+      if carries(operation, was, now) { result.has(id) == (now is none) }
+    }
+  }
+
+  if operation is :retire(folder) { before.pages_within(folder) } else { [] }
 }
 
 pub fn is_right(before: Links, operation: Operation, after: Tree) -> Bool {

@@ -4,7 +4,7 @@ import ./address { lies_in }
 import ./audit { Findings }
 import ./history { Entry }
 import ./links { AddressesInUse, Links, Taken }
-import ./old_site { PageId, Refused, Site }
+import ./old_site { PageId, Site }
 import ./outcome { carries }
 import ./tree { Tree }
 
@@ -15,8 +15,6 @@ pub type Replay {
 }
 
 pub data RefusedLine { line_number: Int, reason: Text }
-
-data WrongTree {}
 
 pub fn Replay.new() -> Replay { Replay { site: Site.open(), links: Links.new() } }
 
@@ -91,37 +89,42 @@ pub fn Replay.apply(edit self, entry: Entry) -> Taken {
     }
   }
 
-  {
-    @site.apply(entry.operation)
-    tree = Tree.of(@site.pages())
-    if not outcome.is_right(@links, entry.operation, tree) { fail WrongTree {} }
-    retired = if entry.operation is :retire(folder) { @links.tree.pages_within(folder) } else { [] }
-    taken = @links.update(tree, entry.may_reuse)
-    prove every id, was in (old @links).tree.addresses {
-      retired.has(id) == not @links.tree.addresses.has(id)
-    } by {
-      unfold carries(entry.operation, was, @links.tree.addresses.get(id))
-    }
+  tree = change_tree(edit @site, @links, entry)
 
-    for at, id in retired {
-      invariant every page: PageId {
-        @retired_on.get(page)
-          == if retired[..at].has(page) { entry.date } else { (old @retired_on).get(page) }
-      }
-
-      @retired_on[id] = entry.date
-    }
-
-    taken
-  } catch failure {
-    reason = match failure {
-      Refused(refused) => refused.reason
-      WrongTree(_) => "the Python module's pages aren't the ones that this operation should leave"
-      AddressesInUse(in_use) => reuse_advice(in_use)
-    }
-
-    fail RefusedLine { line_number: entry.line_number, reason }
+  // This has to come before the update, since the new tree no longer has the retired pages.
+  retired = outcome.retired_pages(@links.tree, entry.operation)
+  taken = @links.update(tree, entry.may_reuse) catch in_use {
+    fail refusal(entry, reuse_advice(in_use))
   }
+
+  date_pages(edit @retired_on, retired, entry.date)
+  taken
+}
+
+// Has the Python module apply the operation, and returns the tree that it leaves, if that's right.
+fn change_tree(edit site: Site, before: Links, entry: Entry) -> Tree {
+  claim if succeeds { outcome.is_right(before, entry.operation, result) }
+
+  site.apply(entry.operation) catch refused { fail refusal(entry, refused.reason) }
+  tree = Tree.of(site.pages())
+  if not outcome.is_right(before, entry.operation, tree) {
+    reason = "the Python module's pages aren't the ones that this operation should leave"
+    fail refusal(entry, reason)
+  }
+
+  tree
+}
+
+fn date_pages(edit dates: Map<PageId, time.Date>, pages: [PageId], date: time.Date) {
+  claim every id: PageId {
+    dates.get(id) == if pages.has(id) { date } else { (old dates).get(id) }
+  }
+
+  for id in pages { dates[id] = date }
+}
+
+fn refusal(entry: Entry, reason: Str) -> RefusedLine {
+  RefusedLine { line_number: entry.line_number, reason }
 }
 
 // One `reuse` takes all of these addresses, so none is left out, however many there are.
