@@ -40,35 +40,56 @@ pub fn parse(history: [u8]) -> List<Entry> {
   claim if succeeds { history.last() == '\n' and not result.is_empty() }
 
   // This comes first, since what's left of the last line may seem to have some other fault.
+  refuse_cut_short(history)
+  entries = parse_lines(history)
+  if entries.is_empty() { fail NoOperations {} }
+  entries
+}
+
+fn refuse_cut_short(history: [u8]) {
   if not history.is_empty() and history.last() != '\n' {
     fail InvalidLine { line_number: history.split('\n').count(), problem: :cut_short }
   }
+}
 
+fn parse_lines(history: [u8]) -> List<Entry> {
   var entries = List<Entry>(), line_number = 0
   for bytes in history.split('\n') {
     line_number += 1
-    text = bytes.utf8() else fail InvalidLine { line_number, problem: :not_utf8 }
-    line = text.trim_prefix("\u{feff}").trim()
-    if line.chars.any(is_line_break) { fail InvalidLine { line_number, problem: :bad_line_break } }
-    if line.is_empty() { continue }
-    if line.starts_with("#") {
-      if runs_into_operation(line) { fail InvalidLine { line_number, problem: :joined_comment } }
-      continue
-    }
-
-    entry = parse_entry(line, line_number) catch problem {
+    parsed = parse_line(bytes, line_number) catch problem {
       fail InvalidLine { line_number, problem }
     }
 
-    if entries.last() is some(previous) and entry.date < previous.date {
-      fail InvalidLine { line_number, problem: :out_of_order }
-    }
-
-    entries.push(entry)
+    entry = take parsed else continue
+    add_in_order(edit entries, entry)
   }
 
-  if entries.is_empty() { fail NoOperations {} }
   entries
+}
+
+fn add_in_order(edit entries: List<Entry>, take entry: Entry) {
+  if entries.last() is some(previous) and entry.date < previous.date {
+    fail InvalidLine { line_number: entry.line_number, problem: :out_of_order }
+  }
+
+  entries.push(entry)
+}
+
+// Returns none for a blank line or a comment.
+fn parse_line(bytes: [u8], line_number: Int) -> Entry? {
+  line = decode_line(bytes)
+  if line.is_empty() { return none }
+  if not line.starts_with("#") { return parse_entry(line, line_number) }
+  if runs_into_operation(line) { fail Problem.joined_comment }
+  none
+}
+
+// Drops a byte-order mark, and the spaces at both ends.
+fn decode_line(bytes: [u8]) -> Str {
+  text = bytes.utf8() else fail Problem.not_utf8
+  line = text.trim_prefix("\u{feff}").trim()
+  if line.chars.any(is_line_break) { fail Problem.bad_line_break }
+  line
 }
 
 // An editor may show a new line after any of these, where a comment or a title would swallow it.
