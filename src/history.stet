@@ -7,6 +7,8 @@
 import time
 import ./address { Address }
 
+const date_size = "YYYY-MM-DD".size
+
 pub type Operation =
   | publish(address: Address, title: Text)
   | move(from: Address, to: Address)
@@ -27,7 +29,7 @@ pub table Problem | message: Str {
   cut_short       | "the history may be cut short, since a complete one ends with a line break (LF or CR LF)"
   not_utf8        | "the line isn't UTF-8"
   bad_line_break  | "expected lines that end with LF or CR LF"
-  joined_lines    | "the title holds another operation, which needs a line of its own"
+  joined_title    | "the title holds another operation, which needs a line of its own"
   joined_comment  | "the comment runs into an operation, which needs a line of its own"
   bad_date        | "expected a date such as 2015-09-01"
   out_of_order    | "the date is earlier than the previous operation's"
@@ -117,32 +119,32 @@ fn parse_entry(line: Str, line_number: Int) -> Entry {
 fn split_title(line: Str) -> (Str, Str?) {
   (head, some(rest)) = line.cut('"') else return (line, none)
   title = rest.strip_suffix("\"") else fail Problem.bad_operation
-  if holds_operation(title) { fail Problem.joined_lines }
+  if holds_operation(title) { fail Problem.joined_title }
   (head, title)
 }
 
 // If the break after a publish is lost, as when files are joined, its title runs on into the next
 // line.
-fn holds_operation(title: Str) -> Bool { not stuck_to_operations(title).is_empty() }
+fn holds_operation(title: Str) -> Bool {
+  words = title.words().list()
+  any at in 0..words.size { starts_operation(words[at..]) }
+}
 
 // An operation after `#`, a space or a tab is taken to be commented out on purpose.
 fn runs_into_operation(comment: Str) -> Bool {
-  stuck_to_operations(comment).any(stuck => not stuck.is_empty() and not stuck.ends_with("#"))
+  words = comment.words().list()
+  any at, word in words {
+    before_date = word.get(word.size - date_size - 1)  // This is none after a space or a tab.
+    before_date is not none | some('#') and starts_operation(words[at..])
+  }
 }
 
-// For each dated operation in the text, returns the part of its first word that's before the date.
-fn stuck_to_operations(text: Str) -> List<Str> {
-  words = text.words().list()
-  var found = List<Str>()
-  for at in 2..words.size {
-    date = words[at - 2].last_bytes("YYYY-MM-DD".size)
-    is_operation = time.Date.read(date) is not none
-      and words[at - 1] is "publish" | "move" | "merge" | "retire"
-      and words[at].starts_with("/")
-    if is_operation { found.push(words[at - 2].trim_suffix(date)) }
-  }
-
-  found
+// The date may have other text stuck to its front, in the same word.
+fn starts_operation(words: [Str]) -> Bool {
+  [first, verb, address, ..] = words else return false
+  time.Date.read(first.last_bytes(date_size)) is not none
+    and verb is "publish" | "move" | "merge" | "retire"
+    and address.starts_with("/")
 }
 
 fn parse_address(word: Str) -> Address { Address.read(word) else fail Problem.bad_address }

@@ -34,7 +34,7 @@ test "lines that end with CR alone don't pass as one long comment" {
 
 test "two files joined without a line break don't pass as one long title" {
   joined = `2020-01-01 publish /a "A"` + `2021-01-01 publish /b "B"`
-  expect parse("{joined}\n") fails InvalidLine { line_number: 1, problem: :joined_lines }
+  expect parse("{joined}\n") fails InvalidLine { line_number: 1, problem: :joined_title }
 }
 
 test "reuse counts after a title, and not inside one" {
