@@ -1,9 +1,14 @@
-// Spells an export's lines for Apache. It decodes a request's escapes once before it matches a
-// pattern, and it escapes a target itself.
+// Makes an export for Apache, and words its refusals and warnings. Apache decodes a request's
+// escapes once before it matches a pattern, and it escapes a target itself.
+import time
 import ./address { Address }
 import ./export { Line }
 import ./links { Links }
+import ./replay { Replay }
 import ./tree { Tree }
+
+pub data Settings { exact_only: Bool, is_temporary: Bool, forget_before: time.Date? }
+pub data Export { listing: Text, warnings: List<Text> }
 
 pub table Hazard | message: Str {
   escaped_slash  | "it holds %2F"
@@ -11,6 +16,20 @@ pub table Hazard | message: Str {
 }
 
 pub data UnsafeAddresses { hazards: Map<Address, Hazard> }
+
+pub fn UnsafeAddresses.messages(self) -> List<Text> {
+  @hazards.map((address, hazard) => "{address} can't be exported: {hazard.message}")
+}
+
+pub fn Export.of(replay: Replay, settings: Settings) -> Export {
+  refuse_unsafe(replay.links)
+  forgotten = if settings.forget_before is some(date) { replay.retired_before(date) } else { Set() }
+  lines = export.lines(replay.links, settings.exact_only, forgotten)
+  Export {
+    listing: listing(lines, settings.is_temporary),
+    warnings: index_warnings(lines, replay.links.tree),
+  }
+}
 
 pub fn refuse_unsafe(links: Links) {
   targets = Set.of(links.old_addresses().values())
@@ -35,9 +54,15 @@ fn is_unsafe_target(address: Address) -> Bool {
   rest.has('$') or rest.has('\\') or rest.has('%')
 }
 
+fn index_warnings(lines: [Line], tree: Tree) -> List<Text> {
+  lines
+    .filter(line => may_hide_page(line, tree))
+    .map(line => "{line.address}: Apache's DirectoryIndex may make this line hide the page above")
+}
+
 // As far as we know, Apache serves a real folder by asking itself for a page such as index.html in
 // it, and obeys a line that matches that request too.
-pub fn may_hide_page(line: Line, tree: Tree) -> Bool {
+fn may_hide_page(line: Line, tree: Tree) -> Bool {
   if not line.address.name().starts_with("index.") { return false }
   parent = line.address.parent() else return true  // The home page is always live.
   tree.is_live(parent)

@@ -11,7 +11,6 @@ import system
 import time
 import ./address { Address }
 import ./apache { UnsafeAddresses }
-import ./export
 import ./history { Entry, InvalidLine, NoOperations }
 import ./replay { RefusedLine, Replay }
 import ./report { Report }
@@ -109,31 +108,20 @@ fn print_export(entries: [Entry], options: ExportOptions) -> u8 {
   claim never uses Stdout except [io.write_stdout]
   claim before io.write_stdout(_) { apache.refuse_unsafe returned _ }
 
-  cutoff = options.forget_before.map(text => time.Date.read(text) else fail NotADate { text })
-  replay = Replay.of(entries)
-  apache.refuse_unsafe(replay.links)
-  forgotten = if cutoff is some(date) { replay.retired_before(date) } else { Set() }
-  lines = export.lines(replay.links, options.exact, forgotten)
-  io.write_stdout(apache.listing(lines, options.temporary))
-  for line in lines {
-    if apache.may_hide_page(line, replay.links.tree) { warn_of_index(line.address) }
-  }
-
+  settings = read_settings(options)  // A bad date is refused before the replay starts.
+  export = apache.Export.of(Replay.of(entries), settings)
+  io.write_stdout(export.listing)
+  for warning in export.warnings { print_message("warning: {warning}") }
   0
 }
 
-fn warn_of_index(address: Address) {
-  warning = "{address}: Apache's DirectoryIndex may make this line hide the page above"
-  Log.line("oldlinks: warning: {system.unquoted_line(warning)}")
+fn read_settings(options: ExportOptions) -> apache.Settings {
+  forget_before =
+    options.forget_before.map(text => time.Date.read(text) else fail NotADate { text })
+  apache.Settings { exact_only: options.exact, is_temporary: options.temporary, forget_before }
 }
 
-fn report_unsafe(unsafe: UnsafeAddresses) -> u8 {
-  for address, hazard in unsafe.hazards {
-    Log.line("oldlinks: {system.unquoted_line("{address} can't be exported: {hazard.message}")}")
-  }
-
-  2
-}
+fn print_message(message: Str) { Log.line("oldlinks: {system.unquoted_line(message)}") }
 
 fn run(command: Command) -> u8 {
   // No command prints anything, or succeeds, unless its history has been accepted.
@@ -155,17 +143,17 @@ fn main() -> u8 {
 
   options = cli.read<Options>("oldlinks") catch e { return cli.report(e) }
   run(options.command) catch failure {
-    message = match failure {
+    match failure {
       io.Error(e) if e.reason is :closed => return 141  // As other commands do after `| head`.
-      io.Error(e) => "{e}"
-      InvalidLine(e) => "line {e.line_number}: {e.problem.message}"
-      NoOperations(_) => "the history has no operations"
-      NotADate(e) => "{e.text}: {history.Problem.bad_date.message}"
-      NotAnAddress(e) => "{e.text}: {history.Problem.bad_address.message}"
-      RefusedLine(e) => "line {e.line_number}: {e.reason}"
-      UnsafeAddresses(e) => return report_unsafe(e)
+      io.Error(e) => print_message("{e}")
+      InvalidLine(e) => print_message("line {e.line_number}: {e.problem.message}")
+      NoOperations(_) => print_message("the history has no operations")
+      NotADate(e) => print_message("{e.text}: {history.Problem.bad_date.message}")
+      NotAnAddress(e) => print_message("{e.text}: {history.Problem.bad_address.message}")
+      RefusedLine(e) => print_message("line {e.line_number}: {e.reason}")
+      UnsafeAddresses(e) => for message in e.messages() { print_message(message) }
     }
 
-    io.report(2, "oldlinks: {system.unquoted_line(message)}")
+    2
   }
 }

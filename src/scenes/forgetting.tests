@@ -130,6 +130,15 @@ test "a bad date to forget before is refused by name" with scenarios {
   })
 }
 
+test "a bad date is refused after the history is read, and before it's replayed" with scenarios {
+  command = "export --forget-before soon -"
+  with_tool(() => {
+    expect run_command(command, input: "") == refusal("the history has no operations")
+    expect run_command(command, input: dated(["retire /missing"]))
+      == refusal("soon: expected a date such as 2015-09-01")
+  })
+}
+
 test "an unsafe address is refused even if it's forgotten" with scenarios {
   input = "2010-09-01 publish /a%2Fb \"A\"\n2011-09-01 retire /a%2Fb\n"
   with_tool(() => {

@@ -1,7 +1,7 @@
 // `export` warns of each line that may hide a live page's index.
 import server/scenarios { CommandResult, run_command }
 import /src/helpers { dated }
-import /src/main { with_tool }
+import /src/main { expect_export, with_tool }
 import /src/model { Seed, long_run, model_over_years }
 import /src/model_export { serve }
 
@@ -36,6 +36,11 @@ test "export warns of a 410 for the home page's index" with scenarios {
       stderr: index_warning("/index.php"),
     }
   })
+}
+
+test "export doesn't warn of /Index.html, since letter case matters" with scenarios {
+  input = dated(["publish /Index.html", "retire /Index.html"])
+  expect_export("export -", input, [`RedirectMatch 410 "^/Index\.html/?$"`])
 }
 
 test "a warning gives the whole of a long address, in its one spelling" with scenarios {
